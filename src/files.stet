@@ -1,0 +1,63 @@
+// Reads the district's CSV files. Columns are found by name, and other columns are ignored.
+import csv
+import time
+import ./rating { Row, Table }
+import ./units { Flow, Height }
+
+pub data BadFile { message: LogLine }
+
+pub data Reading { time: Moment, height: Height }
+data RatingLine { from: time.Date, height: Height, flow: Flow }
+
+Reading is csv.Csv
+RatingLine is csv.Csv
+
+// Calls `handle` with each record and the number of its line.
+fn each_record<T: csv.Csv + Owned>(text: Str, handle: fn(T, Size) fails BadFile) {
+  {
+    var reader = csv.named_reader(text, ',')
+    reader.rename_columns(name => name.trim().lower_ascii())
+
+    // Without this test, an empty file or a lone line of data would pass for a file of no records.
+    for name in csv.column_names<T>() {
+      if not reader.names.has(name) { fail BadFile { message: "there's no column named {name}" } }
+    }
+
+    while reader.next() {
+      handle(reader.decode<T>(csv.RecordOptions { trim_cells: true }), reader.line)
+    }
+  } catch e {
+    fail match e {
+      BadFile(bad) => bad
+      csv.ParseError(reason) => BadFile { message: "{reason}" }
+      csv.RecordError(reason) => BadFile {
+        message: "line {reason.line}: {reason.column}: {reason.message}",
+      }
+    }
+  }
+}
+
+// The lines that share a date are one table.
+pub fn parse_tables(text: Str) -> List<Table> {
+  var rows_by_date = Map<time.Date, List<Row>>()
+  each_record<RatingLine>(text, (line, _) => {
+    rows_by_date.get_or_insert(line.from, []).push(Row { height: line.height, flow: line.flow })
+  })
+
+  rows_by_date.map((from, rows) => Table.of(from, rows) catch flaw {
+    fail BadFile { message: "the table from {from} {flaw}" }
+  })
+}
+
+pub fn parse_readings(text: Str) -> List<Reading> {
+  var readings = List<Reading>()
+  each_record<Reading>(text, (reading, line) => {
+    if readings.last() is some(last) and reading.time <= last.time {
+      fail BadFile { message: "line {line}: the time isn't later than the reading before" }
+    }
+
+    readings.push(reading)
+  })
+
+  readings
+}

@@ -1,0 +1,52 @@
+import ./samples { table_of }
+
+fn refusal<T>(parse: fn() -> T fails BadFile) -> Text {
+  _ = parse() catch bad { return "{bad.message}" }
+  "accepted"
+}
+
+fn readings_refusal(lines: Str) -> Text { refusal(() => parse_readings("time,height\n{lines}")) }
+
+test "lines that share a date are one table, wherever they are" {
+  text = """
+    Flow, From, Height, Note
+    5, 2010-06-01, 1, after the flood
+    4, 2000-01-01, 1,
+    9.5, 2010-06-01, 2,
+    8, 2000-01-01, 2.25,
+    """
+  expect parse_tables(text)
+    == [table_of([(1, 5), (2, 9.5)], "2010-06-01"), table_of([(1, 4), (2.25, 8)], "2000-01-01")]
+}
+
+test "a flawed table is named by its date" {
+  expect refusal(() => parse_tables("from,height,flow\n2000-01-01,1,5\n2000-01-01,2,4"))
+    == "the table from 2000-01-01 lists less flow at 2.000 m than at the height before"
+}
+
+test "a flow can't be negative" {
+  expect refusal(() => parse_tables("from,height,flow\n2000-01-01,1,-5"))
+    == "line 2: flow: must be 0 to 100000000"
+}
+
+test "a reading's time may have any offset" {
+  readings = parse_readings("time,height\n2000-01-01T02:00:00+02:00,-0.25\n")
+  expect readings.map(reading => "{reading.time} {reading.height}")
+    == ["2000-01-01T00:00:00.000Z -0.250"]
+}
+
+test "readings are in order of time, with no two at once" {
+  second = each("2000-01-02T00:00:00Z", "2000-01-01T00:00:00Z")
+  expect readings_refusal("2000-01-02T00:00:00Z,1\n{second},1")
+    == "line 3: the time isn't later than the reading before"
+}
+
+test "a height that is blank, too fine or out of range is refused" {
+  height = each("", "1.0001", "10000.001", "NaN")
+  expect readings_refusal("2000-01-01T00:00:00Z,{height}").starts_with("line 2: height: ")
+}
+
+test "a file needs its header" {
+  text = each("", "2000-01-01T00:00:00Z,1\n")
+  expect refusal(() => parse_readings(text)) == "there's no column named time"
+}

@@ -1,0 +1,57 @@
+// A rating table: the flows that were measured at some heights, in force from a date.
+import time
+import ./units { Flow, Height, Metres }
+
+pub data Row { height: Height, flow: Flow }
+
+pub type Table {
+  pub readonly from: time.Date,
+  pub readonly rows: List<Row>,
+  pub readonly dry_rows: Size,  // how many rows, at the bottom, list no flow
+}
+  claim @dry_rows + 2 <= @rows.size
+  claim every i in 0..@rows.size {
+    every j in i + 1..@rows.size {
+      @rows[i].height < @rows[j].height and @rows[i].flow <= @rows[j].flow
+    }
+  }
+
+pub type Flaw = height_does_not_rise(Height) | flow_falls(Height) | too_few_rows | no_dry_height
+
+Flaw is Shown {
+  fn text(self) -> LogLine {
+    match self {
+      :height_does_not_rise(height) => "lists {height} m after a height that is no lower"
+      :flow_falls(height) => "lists less flow at {height} m than at the height before"
+      :too_few_rows => "needs at least two rows with a flow above zero"
+      :no_dry_height => "has flow at or below 0 m, so it needs a first row with a flow of zero"
+    }
+  }
+}
+
+pub fn Table.of(from: time.Date, rows: [Row]) -> Table {
+  claim if succeeds { result.from == from and result.rows == rows }
+
+  for at in 1..rows.size {
+    row = rows[at]
+    if row.height <= rows[at - 1].height { fail Flaw.height_does_not_rise(row.height) }
+    if row.flow < rows[at - 1].flow { fail Flaw.flow_falls(row.height) }
+  }
+
+  dry_rows = rows.count(row => row.flow == 0)
+  if rows.size - dry_rows < 2 { fail Flaw.too_few_rows }
+  if dry_rows == 0 and rows[0].height <= 0 { fail Flaw.no_dry_height }
+
+  Table { from, rows: copy rows, dry_rows }
+}
+
+// The height at which the river stops flowing. Unless the table lists it, it's the gauge's zero.
+pub fn Table.dry_height(self) -> Height {
+  if @dry_rows == 0 { 0 } else { @rows[@dry_rows - 1].height }
+}
+
+pub fn Table.is_beyond(self, height: Metres) -> Bool {
+  claim result == (@rows.all(row => height < row.height) or @rows.all(row => height > row.height))
+
+  height < @rows[0].height or height > @rows[@rows.size - 1].height
+}
