@@ -1,0 +1,112 @@
+// The new method. Each pair of neighbouring rows is joined by a straight line on logarithmic axes:
+//
+//     flow = low.flow * (depth / low.depth) ^ exponent
+//
+// where a depth is a height above the table's dry height. Zero has no logarithm, so below the
+// lowest row that flows, the lowest segment carries on. It reaches zero just at the dry height.
+// Above the table, the highest segment carries on.
+import ./rating { Table }
+import ./units { CubicMetresPerSecond, Flow, Level, max_flow }
+
+// Depths are in millimetres, and flows in litres a second.
+type Segment { low_depth: F64, low_flow: F64, inverse_exponent: F64 }
+
+// The segment that serves the heights with `rows_below` rows beneath them.
+fn segment_of(table: Table, rows_below: Int) -> Segment {
+  at = (rows_below - 1).clamp(table.dry_rows, table.rows.size - 2)
+  low = table.rows[at]
+  high = table.rows[at + 1]
+  low_depth = F64(depth_of(table, low.height))
+  low_flow = F64(low.flow.units)
+
+  // If the two flows are equal, this is infinite, and `depth_for` then gives infinity for any
+  // greater flow and zero for any lesser one, which keeps the segment level.
+  inverse_exponent =
+    (F64(depth_of(table, high.height)) / low_depth).ln() / (F64(high.flow.units) / low_flow).ln()
+
+  Segment { low_depth, low_flow, inverse_exponent }
+}
+
+fn depth_of(table: Table, height: Level) -> Int { height.units - table.dry_height().units }
+
+// The depth above which the flow rounds to `flow` or more.
+fn Segment.depth_for(self, flow: Int) -> F64 {
+  @low_depth * ((F64(flow) - 0.5) / @low_flow).pow(@inverse_exponent)
+}
+
+// Finds the flow at a depth by halving the range from `least` to `most`.
+//
+// Working out the formula directly would be quicker, but nothing promises that `pow` never falls
+// by a rounding error. In a search, a greater depth can only turn more comparisons upward, so it
+// can't get less flow, however `pow` rounds.
+fn Segment.search(self, depth: Int, least: Int, most: Int) -> Int {
+  require 0 <= least <= most
+  claim least <= result <= most
+
+  if least == most { return least }
+  middle = most - (most - least) / 2
+  if @depth_for(middle) < F64(depth) {
+    @search(depth, middle, most)
+  } else {
+    @search(depth, least, middle - 1)
+  }
+}
+
+fn count_rows_below(table: Table, height: Level) -> Size {
+  claim result <= table.rows.size
+  claim every at, row in table.rows { (row.height < height) == (at < result) }
+
+  table.rows.partition_point(row => row.height < height)
+}
+
+// The flow in litres a second, or one more than `max_flow` if it's greater than that.
+fn litres_at(table: Table, height: Level) -> Int {
+  rows_below = count_rows_below(table, height)
+  (least, most) = bounds_of(table, rows_below)
+  if rows_below < table.rows.size and table.rows[rows_below].height == height { return most }
+
+  segment_of(table, rows_below).search(depth_of(table, height), least, most)
+}
+
+// The flows of the rows on either side, in litres a second.
+fn bounds_of(table: Table, rows_below: Size) -> (Int, Int) {
+  rows = table.rows
+  least = if rows_below > 0 { rows[rows_below - 1].flow.units } else { 0 }
+  most = if rows_below < rows.size { rows[rows_below].flow.units } else { max_flow.units + 1 }
+  (least, most)
+}
+
+// Returns none if the height is so far above the table that its flow is more than `max_flow`.
+pub fn flow_at(table: Table, height: Level) -> Flow? {
+  // A listed height returns exactly its listed flow.
+  claim every row in table.rows {
+    if row.height == height { result == row.flow }
+  }
+
+  claim if table.rows.any(row => height <= row.height) { result is not none }
+
+  Flow.of(CubicMetresPerSecond.units(litres_at(table, height)))
+}
+
+proof fn search_never_falls(segment: Segment, shallow: Int, deep: Int, least: Int, most: Int) {
+  require -100_000_000 <= shallow <= deep <= 100_000_000, 0 <= least <= most
+  claim segment.search(shallow, least, most) <= segment.search(deep, least, most)
+  decreases most - least
+
+  if least < most {
+    middle = most - (most - least) / 2
+    search_never_falls(segment, shallow, deep, middle, most)
+    search_never_falls(segment, shallow, deep, least, middle - 1)
+  }
+}
+
+// Higher water never gives less flow.
+pub proof fn flow_never_falls(table: Table, low: Level, high: Level) {
+  require low <= high
+  claim if flow_at(table, high) is some(more) { flow_at(table, low) is some(less) and less <= more }
+
+  rows_below = count_rows_below(table, low)
+  (least, most) = bounds_of(table, rows_below)
+  segment = segment_of(table, rows_below)
+  search_never_falls(segment, depth_of(table, low), depth_of(table, high), least, most)
+}
