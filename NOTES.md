@@ -16,6 +16,6 @@ SPEC.md is a brief, so these were decided here. The district should confirm them
 2. At any one time, higher water never gives less flow.
 3. Readings beyond the table are always marked as estimates, including in totals that use them.
 4. A reading is converted with the table that the older C module picks for its date.
-5. A correction comes in gradually: it does nothing before it begins, never overshoots, and is whole
-   on the day that it's complete.
+5. A correction does nothing before it begins, never overshoots as it phases in, and is whole on the
+   day that it's complete.
 6. A bigger flood never ranks below a smaller one.

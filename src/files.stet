@@ -1,16 +1,19 @@
 // Reads the district's CSV files. Columns are found by name, and other columns are ignored.
 import csv
 import time
+import ./corrections { Correction, Schedule }
 import ./rating { Row, Table }
-import ./units { Flow, Height }
+import ./units { Flow, Height, Shift }
 
 pub data BadFile { message: LogLine }
 
 pub data Reading { time: Moment, height: Height }
 data RatingLine { from: time.Date, height: Height, flow: Flow }
+data CorrectionLine { begins: time.Date, complete: time.Date, shift: Shift }
 
 Reading is csv.Csv
 RatingLine is csv.Csv
+CorrectionLine is csv.Csv
 
 // Calls `handle` with each record and the number of its line.
 fn each_record<T: csv.Csv + Owned>(text: Str, handle: fn(T, Size) fails BadFile) {
@@ -47,6 +50,23 @@ pub fn parse_tables(text: Str) -> List<Table> {
   rows_by_date.map((from, rows) => Table.of(from, rows) catch flaw {
     fail BadFile { message: "the table from {from} {flaw}" }
   })
+}
+
+pub fn parse_corrections(text: Str) -> Schedule {
+  var schedule = Schedule()
+  each_record<CorrectionLine>(text, (entry, line) => {
+    begins = entry.begins.start_of_day()
+    complete = entry.complete.start_of_day()
+    if complete < begins {
+      fail BadFile { message: "line {line}: the correction is complete before it begins" }
+    }
+
+    if not schedule.add(Correction { begins, complete, shift: entry.shift }) {
+      fail BadFile { message: "line {line}: the correction begins before the last is complete" }
+    }
+  })
+
+  schedule
 }
 
 pub fn parse_readings(text: Str) -> List<Reading> {

@@ -1,4 +1,4 @@
-import ./samples { table_of }
+import ./samples { date, table_of }
 
 fn refusal<T>(parse: fn() -> T fails BadFile) -> Text {
   _ = parse() catch bad { return "{bad.message}" }
@@ -49,4 +49,18 @@ test "a height that is blank, too fine or out of range is refused" {
 test "a file needs its header" {
   text = each("", "2000-01-01T00:00:00Z,1\n")
   expect refusal(() => parse_readings(text)) == "there's no column named time"
+}
+
+test "a correction's dates are the starts of those days" {
+  schedule = parse_corrections("begins,complete,shift\n2000-01-01,2000-01-11,-0.05\n")
+  begins = date("2000-01-01").start_of_day()
+  expect schedule.corrections == [Correction { begins, complete: begins + 240h, shift: -0.05 }]
+}
+
+test "corrections that run backward or overlap are refused" {
+  first = "begins,complete,shift\n2000-01-01,2000-02-01,0.1\n"
+  expect refusal(() => parse_corrections("{first}2000-03-02,2000-03-01,0"))
+    == "line 3: the correction is complete before it begins"
+  expect refusal(() => parse_corrections("{first}2000-01-31,2000-03-01,0"))
+    == "line 3: the correction begins before the last is complete"
 }

@@ -7,6 +7,7 @@ pub type CubicMetresPerSecond = Decimal(3)
 pub const max_flow: CubicMetresPerSecond = 100_000_000
 
 pub type Height = Metres where -10_000 <= it <= 10_000
+pub type Shift = Metres where -10_000 <= it <= 10_000
 pub type Flow = CubicMetresPerSecond where 0 <= it <= max_flow
 
 // A height at which a table is looked up, which a correction may have moved.

@@ -1,0 +1,61 @@
+// Corrections for a shifting riverbed. A shift is added to the gauge's height before the table is
+// looked up, so it's positive where the bed has been scoured, and negative where it has filled.
+import ./units { Metres, Shift }
+
+// `shift` is the whole shift once the correction is complete, and not an addition to the last one.
+pub data Correction { begins: Moment, complete: Moment, shift: Shift } where begins <= complete
+
+// Moves steadily from the `earlier` shift to this correction's, to the nearest millimetre.
+fn Correction.phased_in(self, earlier: Shift, time: Moment) -> Shift {
+  require @begins <= time
+  claim if time >= @complete { result == @shift } else if time == @begins { result == earlier }
+  claim min(earlier, @shift) <= result <= max(earlier, @shift)
+
+  if time >= @complete { return @shift }
+
+  elapsed = (time - @begins).micros()
+  change = (@shift - earlier).units.mul_div(elapsed, (@complete - @begins).micros(), :half_even)
+    else panic("a part of the change is no greater than the whole")
+  earlier + Metres.units(change)
+}
+
+pub type Schedule { pub readonly corrections: List<Correction> }
+  claim every i in 0..@corrections.size {
+    every j in i + 1..@corrections.size { @corrections[i].complete <= @corrections[j].begins }
+  }
+
+pub fn Schedule.new() -> Schedule { Schedule { corrections: [] } }
+
+// Returns false if the correction begins before the last one is complete.
+pub fn Schedule.add(edit self, correction: Correction) -> Bool {
+  claim @corrections == if result { old @corrections + [correction] } else { old @corrections }
+
+  if @corrections.last() is some(last) and correction.begins < last.complete { return false }
+  @corrections.push(correction)
+  true
+}
+
+// The shift at a time, for the table that came into force at `table_start`. Corrections that began
+// before then were for an earlier table, and don't count.
+pub fn Schedule.shift_at(self, table_start: Moment, time: Moment) -> Shift {
+  // There's no shift until one of this table's corrections has begun.
+  claim if not @corrections.any(other => table_start <= other.begins <= time) { result == 0 }
+  claim every at, latest in @corrections {
+    if table_start <= latest.begins and @is_latest(at, time) {
+      result == latest.phased_in(@shift_before(at, table_start), time)
+    }
+  }
+
+  begun = @corrections.partition_point(other => other.begins <= time)
+  if begun == 0 or @corrections[begun - 1].begins < table_start { return 0 }
+
+  @corrections[begun - 1].phased_in(@shift_before(begun - 1, table_start), time)
+}
+
+spec fn Schedule.is_latest(self, at: Int, time: Moment) -> Bool {
+  every i, other in @corrections { (other.begins <= time) == (i <= at) }
+}
+
+fn Schedule.shift_before(self, at: Size, table_start: Moment) -> Shift {
+  if at > 0 and @corrections[at - 1].begins >= table_start { @corrections[at - 1].shift } else { 0 }
+}
