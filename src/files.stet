@@ -1,17 +1,18 @@
 // Reads the district's CSV files. Columns are found by name, and other columns are ignored.
 import csv
 import time
+import ./conversion { Reading }
 import ./corrections { Correction, Schedule }
 import ./rating { Row, Table }
 import ./units { Flow, Height, Shift }
 
 pub data BadFile { message: LogLine }
 
-pub data Reading { time: Moment, height: Height }
+data ReadingLine { time: Moment, height: Height }
 data RatingLine { from: time.Date, height: Height, flow: Flow }
 data CorrectionLine { begins: time.Date, complete: time.Date, shift: Shift }
 
-Reading is csv.Csv
+ReadingLine is csv.Csv
 RatingLine is csv.Csv
 CorrectionLine is csv.Csv
 
@@ -71,12 +72,12 @@ pub fn parse_corrections(text: Str) -> Schedule {
 
 pub fn parse_readings(text: Str) -> List<Reading> {
   var readings = List<Reading>()
-  each_record<Reading>(text, (reading, line) => {
-    if readings.last() is some(last) and reading.time <= last.time {
+  each_record<ReadingLine>(text, (entry, line) => {
+    if readings.last() is some(last) and entry.time <= last.time {
       fail BadFile { message: "line {line}: the time isn't later than the reading before" }
     }
 
-    readings.push(reading)
+    readings.push(Reading { time: entry.time, height: entry.height })
   })
 
   readings

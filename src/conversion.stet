@@ -1,0 +1,119 @@
+// Converts a record of gauge readings to flows, by the old method and by the new one.
+import time
+import ./corrections { Schedule }
+import ./curve
+import ./legacy { Legacy, OldTable }
+import ./marked { Marked }
+import ./rating { Table }
+import ./units { CubicMetresPerSecond, Flow, Height, Shift, max_flow }
+
+pub data Reading { time: Moment, height: Height }
+
+pub data Conversion {
+  reading: Reading,
+  table_index: Size,
+  shift: Shift,
+  old_flow: Marked<Flow>,
+  new_flow: Marked<Flow>,
+}
+
+pub type Unconvertible = no_table(Reading) | too_high(Reading)
+
+Unconvertible is Shown {
+  fn text(self) -> LogLine {
+    match self {
+      :no_table(reading) => "the reading at {reading.time} is older than every table"
+      :too_high(reading) => "the reading at {reading.time} would be over {max_flow} m3/s"
+    }
+  }
+}
+
+// The flow is an estimate if the height is beyond the table either as it was read or as corrected.
+pub fn new_flow(table: Table, schedule: Schedule, reading: Reading) -> Marked<Flow>? {
+  claim if result is some(flow) and table.is_beyond(reading.height) { flow.is_estimate }
+  claim if result is some(flow) and not flow.is_estimate {
+    not table.is_beyond(reading.height + shift_for(table, schedule, reading.time))
+  }
+
+  // Without a correction, a listed height returns exactly its listed flow.
+  claim if shift_for(table, schedule, reading.time) == 0 {
+    every row in table.rows {
+      if row.height == reading.height { result == Marked { value: row.flow, is_estimate: false } }
+    }
+  }
+
+  level = reading.height + shift_for(table, schedule, reading.time)
+  Marked {
+    value: try curve.flow_at(table, level),
+    is_estimate: table.is_beyond(reading.height) or table.is_beyond(level),
+  }
+}
+
+fn shift_for(table: Table, schedule: Schedule, moment: Moment) -> Shift {
+  schedule.shift_at(table.from.start_of_day(), moment)
+}
+
+// At any one time, higher water never gives less flow, whatever the corrections are.
+pub proof fn higher_water_never_gives_less(
+  table: Table,
+  schedule: Schedule,
+  low: Reading,
+  high: Reading,
+) {
+  require low.time == high.time, low.height <= high.height
+  claim if new_flow(table, schedule, high) is some(more) {
+    new_flow(table, schedule, low) is some(less) and less.value <= more.value
+  }
+
+  shift = shift_for(table, schedule, low.time)
+  curve.flow_never_falls(table, low.height + shift, high.height + shift)
+}
+
+fn old_table(table: Table) -> OldTable {
+  OldTable {
+    first_day: old_day(table.from),
+    heights: table.rows.map(row => row.height.units),
+    flows: table.rows.map(row => row.flow.units),
+  }
+}
+
+fn old_day(date: time.Date) -> Int { Int(date.year) * 10_000 + Int(date.month) * 100 + date.day }
+
+spec fn is_converted(tables: [Table], schedule: Schedule, conversion: Conversion) -> Bool {
+  tables.get(conversion.table_index) is some(table)
+    and new_flow(table, schedule, conversion.reading) == conversion.new_flow
+    and conversion.old_flow.is_estimate == table.is_beyond(conversion.reading.height)
+}
+
+// The C module picks each reading's table, for both methods, and gives its old flow.
+pub fn convert(tables: [Table], schedule: Schedule, readings: [Reading]) -> List<Conversion> {
+  claim if succeeds { result.map(conversion => conversion.reading) == readings }
+  claim if succeeds {
+    every conversion in result { is_converted(tables, schedule, conversion) }
+  }
+
+  answers = Legacy.convert(
+    tables.map(old_table),
+    readings.map(reading => old_day(time.date(reading.time))),
+    readings.map(reading => reading.height.units),
+  )
+
+  var conversions = List<Conversion>()
+  for at, reading in readings {
+    answer = answers[at]
+    table_index = Size.of(answer.table_index) else fail Unconvertible.no_table(reading)
+    table = tables[table_index]
+    old_value =
+      Flow.of(CubicMetresPerSecond.units(answer.flow)) else fail Unconvertible.too_high(reading)
+
+    conversions.push(Conversion {
+      reading,
+      table_index,
+      shift: shift_for(table, schedule, reading.time),
+      old_flow: Marked { value: old_value, is_estimate: table.is_beyond(reading.height) },
+      new_flow: new_flow(table, schedule, reading) else fail Unconvertible.too_high(reading),
+    })
+  }
+
+  conversions
+}

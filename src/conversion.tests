@@ -1,0 +1,76 @@
+// These tests call the real C code.
+import ./corrections { Correction }
+import ./samples { Sketch, date, table_of }
+
+fn reading_at(moment: Str, height: Height) -> Reading {
+  Reading { time: time.parse(moment) else panic("not a time"), height }
+}
+
+fn shifted_by(shift: Shift) -> Schedule {
+  var schedule = Schedule()
+  begins = date("2000-01-01").start_of_day()
+  expect schedule.add(Correction { begins, complete: begins, shift })
+  schedule
+}
+
+// Converts one reading with a table that follows the square law `flow = 10 * height ^ 2`.
+fn convert_one(height: Height, shift: Shift) -> Conversion {
+  table = table_of([(1, 10), (4, 160)])
+  convert([table], shifted_by(shift), [reading_at("2000-06-01T00:00:00Z", height)])[0]
+}
+
+test "the old method is straight and ignores corrections" {
+  conversion = convert_one(2, shift: 0.5)
+  expect conversion.old_flow == Marked { value: 60, is_estimate: false }
+  expect conversion.new_flow == Marked { value: 62.5, is_estimate: false }
+}
+
+test "a correction can't hide that a reading was beyond the table" {
+  conversion = convert_one(4.1, shift: -0.1)
+  expect conversion.old_flow == Marked { value: 165, is_estimate: true }
+  expect conversion.new_flow == Marked { value: 160, is_estimate: true }
+}
+
+test "a reading that a correction moves beyond the table is an estimate" {
+  conversion = convert_one(1, shift: -0.5)
+  expect conversion.old_flow == Marked { value: 10, is_estimate: false }
+  expect conversion.new_flow == Marked { value: 2.5, is_estimate: true }
+}
+
+test "both methods change table at midnight UTC, and the correction ends there" {
+  tables = [table_of([(1, 20), (4, 320)], "2001-02-01"), table_of([(1, 10), (4, 160)])]
+  readings = [reading_at("2001-02-01T00:59:59+01:00", 1), reading_at("2001-02-01T00:00:00Z", 1)]
+  conversions = convert(tables, shifted_by(1), readings)
+  expect conversions.map(c => (c.table_index, c.shift, c.old_flow.value, c.new_flow.value))
+    == [(1, 1, 10, 40), (0, 0, 20, 20)]
+}
+
+test "a reading is refused if it has no table, or too great a flow" {
+  expect convert([], Schedule(), [reading_at("2000-01-01T00:00:00Z", 1)]) fails :no_table(_)
+  expect convert_one(4000, shift: 0) fails :too_high(_)
+}
+
+test "the table is the latest that has begun" (starts: List<u16>, day: u16) {
+  first = date("1990-01-01")
+  dates = Set.of(starts).map(start => first.plus_days(Int(start)) else panic("too late"))
+  tables = dates.map(from => table_of([(1, 10), (4, 160)], "{from}"))
+  reading = Reading { time: first.start_of_day() + 24h * Int(day) + 23h, height: 2 }
+
+  if dates.filter(from => from.start_of_day() <= reading.time).max() is some(latest) {
+    expect tables[convert(tables, Schedule(), [reading])[0].table_index].from == latest
+  } else {
+    expect convert(tables, Schedule(), [reading]) fails :no_table(_)
+  }
+}
+
+test "the old method too keeps listed flows, and never falls" (sketch: Sketch, step: u16) {
+  table = sketch.table()
+  heights = sketch.heights_to_try(step).sorted()
+  flows = Legacy.convert([old_table(table)], heights.map(_ => 20000101), heights.map(h => h.units))
+    .map(answer => answer.flow)
+
+  expect flows.is_sorted()
+  for row in table.rows {
+    expect flows[heights.find(row.height) else panic("it's listed")] == row.flow.units
+  }
+}
