@@ -1,0 +1,70 @@
+// The peak and the volume of a run of flows.
+import ./marked { Marked }
+import ./units { Flow }
+
+// A flow, and the length of time that it stands for.
+pub data Sample { time: Moment, flow: Marked<Flow>, span: Duration }
+
+pub data Peak { time: Moment, flow: Marked<Flow> }
+
+// A litre a second for a microsecond is a microlitre, so volumes add up with no rounding.
+pub type Microlitres = i128
+
+// Each reading stands for the time halfway to its neighbours, which adds up to the trapezoid rule.
+// An interval longer than `max_gap` is a hole in the record, and counts for nothing.
+pub fn spans(times: [Moment], max_gap: Duration) -> List<Duration> {
+  claim result.size == times.size
+
+  var lengths = List.filled(times.size, 0s)
+  for at in 1..times.size {
+    interval = times[at] - times[at - 1]
+    if interval > max_gap { continue }
+    lengths[at - 1] += interval / 2
+    lengths[at] += interval - interval / 2
+  }
+
+  lengths
+}
+
+pub fn volume(samples: [Sample]) -> Marked<Microlitres> {
+  claim result.is_estimate == samples.any(sample => sample.flow.is_estimate)
+
+  Marked {
+    value: samples.sum(sample => i128(sample.flow.value.units) * sample.span.micros()),
+    is_estimate: samples.any(sample => sample.flow.is_estimate),
+  }
+}
+
+// The greatest flow, when it was first reached. It's an estimate if any reading that reached it is.
+pub fn peak(samples: [Sample]) -> Peak {
+  require samples.size > 0
+  claim every sample in samples { sample.flow.value <= result.flow.value }
+  claim any sample in samples {
+    sample.time == result.time and sample.flow.value == result.flow.value
+  }
+
+  claim every sample in samples {
+    if sample.flow.value == result.flow.value and sample.flow.is_estimate {
+      result.flow.is_estimate
+    }
+  }
+
+  var highest = Peak { time: samples[0].time, flow: samples[0].flow }
+  for sample in samples {
+    if sample.flow.value > highest.flow.value {
+      highest = Peak { time: sample.time, flow: sample.flow }
+    } else if sample.flow.value == highest.flow.value and sample.flow.is_estimate {
+      highest.flow.is_estimate = true
+    }
+  }
+
+  highest
+}
+
+// The greatest flood is 1, and equal floods share a rank.
+pub fn rank(flow: Flow, among: [Flow]) -> Int { 1 + among.count(other => other > flow) }
+
+pub proof fn a_bigger_flood_ranks_higher(bigger: Flow, smaller: Flow, among: [Flow]) {
+  require bigger > smaller, among.has(bigger)
+  claim rank(bigger, among) < rank(smaller, among)
+}

@@ -1,0 +1,53 @@
+fn hour(number: Int) -> Moment { Moment.epoch() + 1h * number }
+
+fn hourly(flows: [(Flow, Bool)]) -> List<Sample> {
+  List.filled_by(flows.size, at => Sample {
+    time: hour(at),
+    flow: Marked { value: flows[at].0, is_estimate: flows[at].1 },
+    span: 1h,
+  })
+}
+
+test "a reading stands for the time halfway to its neighbours, but not across a hole" {
+  expect spans([0, 2, 6, 11, 12].map(hour), max_gap: 4h) == [1h, 3h, 2h, 30m, 30m]
+  expect spans([hour(0)], max_gap: 4h) == [0s]
+  expect spans([], max_gap: 4h).is_empty()
+}
+
+test "a volume is the trapezoid rule's" (first: Flow, steps: List<(u8, Flow)>, max_hours: u8) {
+  var times: List<Moment> = [hour(0)], flows: List<Flow> = [first], expected: i128 = 0
+  for at, (hours, flow) in steps {
+    if hours <= max_hours {
+      expected += i128(flows[at].units + flow.units) * hours * 3_600_000_000 / 2
+    }
+
+    times.push(times[at] + 1h * hours)
+    flows.push(flow)
+  }
+
+  lengths = spans(times, 1h * max_hours)
+  samples = List.filled_by(times.size, at => Sample {
+    time: times[at],
+    flow: Marked { value: flows[at], is_estimate: false },
+    span: lengths[at],
+  })
+
+  expect volume(samples).value == expected
+}
+
+test "one estimate marks the volume, even an estimate of no flow" {
+  expect volume(hourly([(1, false), (0, true)]))
+    == Marked { value: 3600 * 1_000_000_000, is_estimate: true }
+}
+
+test "a peak is an estimate only if a reading that reached it is" {
+  expect peak(hourly([(1, true), (5, false), (2, true)]))
+    == Peak { time: hour(1), flow: Marked { value: 5, is_estimate: false } }
+  expect peak(hourly([(1, false), (5, false), (5, true)]))
+    == Peak { time: hour(1), flow: Marked { value: 5, is_estimate: true } }
+}
+
+test "equal floods share a rank" {
+  floods: List<Flow> = [5, 9, 5, 1]
+  expect floods.map(flood => rank(flood, floods)) == [2, 1, 2, 4]
+}
