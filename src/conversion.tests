@@ -1,10 +1,8 @@
 // These tests call the real C code.
 import ./corrections { Correction }
-import ./samples { Sketch, date, table_of }
+import ./samples { Sketch, date, moment, table_of }
 
-fn reading_at(moment: Str, height: Height) -> Reading {
-  Reading { time: time.parse(moment) else panic("not a time"), height }
-}
+fn reading_at(text: Str, height: Height) -> Reading { Reading { time: moment(text), height } }
 
 fn shifted_by(shift: Shift) -> Schedule {
   var schedule = Schedule()

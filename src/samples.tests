@@ -1,5 +1,7 @@
 // Values that several modules' tests share.
 import time
+import ./conversion { Conversion, Reading }
+import ./marked { Marked }
 import ./rating { Row, Table }
 import ./units { CubicMetresPerSecond, Flow, Height, Metres }
 
@@ -46,4 +48,17 @@ pub fn Sketch.heights_to_try(self, distance: u16) -> List<Height> {
   }
 
   heights
+}
+
+pub fn moment(text: Str) -> Moment { time.parse(text) else panic("not a time") }
+
+// A conversion with the first table and no shift, of which neither flow is an estimate.
+pub fn converted(at: Moment, height: Height, older: Flow, newer: Flow) -> Conversion {
+  Conversion {
+    reading: Reading { time: at, height },
+    table_index: 0,
+    shift: 0,
+    old_flow: Marked { value: older, is_estimate: false },
+    new_flow: Marked { value: newer, is_estimate: false },
+  }
 }
