@@ -7,17 +7,24 @@ import ./corrections { Schedule }
 import ./files
 import ./listing
 import ./rating { Table }
+import ./report
 
 // Converts gauge heights to river flows, by the district's old method and by the new one.
 data Options { command: Command }
 
 type Command =
-  | convert(Inputs)  // print each reading's old and new flow, as CSV
+  | convert(Inputs)   // print each reading's old and new flow, as CSV
+  | compare(Compare)  // report on peaks, volumes and the largest differences
 
 data Inputs {
   ratings: cli.File,         // rating tables, with the columns from, height and flow
   readings: cli.FileOrDash,  // gauge readings, with the columns time and height
   corrections: cli.File?,    // corrections, with the columns begins, complete and shift
+}
+
+data Compare {
+  inputs: Inputs,
+  max_gap: Duration = 48h,  // leave longer gaps between readings out of the volumes
 }
 
 Options is cli.Cli { command as "COMMAND" }
@@ -58,10 +65,17 @@ fn print_conversions(inputs: Inputs) {
   })
 }
 
+fn print_report(options: Compare) {
+  (_, conversions) = recalculate(options.inputs)
+  if conversions.is_empty() { fail Failure.bad_data("there are no readings to compare") }
+  io.with_stdout(add => add(report.text(conversions, options.max_gap)))
+}
+
 fn run(command: Command) {
   {
     match command {
       :convert(inputs) => print_conversions(inputs)
+      :compare(options) => print_report(options)
     }
   } catch io.Error(e) {
     fail Failure.write_failed("the output is incomplete: {e}")

@@ -93,3 +93,58 @@ test "damaged input is converted or refused" (position: u16, new_byte: u8?) with
     expect outcome.exit_code == 0 or (outcome.exit_code == 1 and outcome.stdout.is_empty())
   })
 }
+
+// The bed was scoured in 2001, so that year's flood was bigger than 2000's, though it stood lower.
+const floods = """
+  time,height
+  2000-06-01T00:00:00Z,2
+  2000-06-02T00:00:00Z,3
+  2001-06-01T00:00:00Z,2.8
+  2001-06-02T00:00:00Z,1
+  2003-06-01T00:00:00Z,5
+  2003-06-02T00:00:00Z,4
+  """
+
+test "compare ranks the peaks, adds up the volumes and marks the estimates" with scenarios {
+  expected = """
+    Readings: 6, from 2000-06-01 to 2003-06-02
+    Beyond the table: 1 by the old method, 1 by the new
+    An e marks an estimate: a figure that uses a reading beyond the table.
+
+    Flood peaks, in m3/s: the highest flow of each water year (October to September)
+    Rank  Was    Move  Year    Old date  Old peak      New date  New peak    Change
+       1    1          2003  2003-06-01   315.000 e  2003-06-01   375.000 e  +19.0% e
+       2    3    up 1  2001  2001-06-01   100.000    2001-06-01   108.900     +8.9%
+       3    2  down 1  2000  2000-06-02   110.000    2000-06-02    90.000    -18.2%
+
+    Volumes, in m3, over the days that the readings cover
+    Year  Days  Old volume    New volume    Change
+    2000   1.0   7,344,000     5,616,000    -23.5%
+    2001   1.0   4,752,000     5,676,480    +19.5%
+    2003   1.0  23,976,000 e  26,568,000 e  +10.8% e
+     All   3.0  36,072,000 e  37,860,480 e   +5.0% e
+
+    """
+  with_tool(() => {
+    expect run_command("compare ratings - --corrections shifts", input: floods)
+      == CommandResult { stdout: expected }
+  })
+}
+
+test "--max-gap says how long a gap the volumes bridge" with scenarios {
+  with_tool(() => {
+    expect run_command("compare ratings - --max-gap 23h", input: floods).stdout
+      .contains(" All   0.0  ")
+    expect run_command("compare ratings - --max-gap 8736h", input: floods).stdout
+      .contains(" All  367.0  ")
+    expect run_command("compare ratings - --max-gap=-1h", input: floods).exit_code == 2
+  })
+}
+
+test "a record with no readings can be converted, but not compared" with scenarios {
+  with_tool(() => {
+    expect run_command("convert ratings -", input: "time,height\n").stdout.lines().size == 1
+    expect run_command("compare ratings -", input: "time,height\n")
+      == refusal(1, "there are no readings to compare")
+  })
+}
