@@ -25,7 +25,10 @@ data Inputs {
 data Compare {
   inputs: Inputs,
   max_gap: Duration = 48h,  // leave longer gaps between readings out of the volumes
+  top: Top = 5,             // how many of the largest differences to list
 }
+
+type Top = Size where it >= 1
 
 Options is cli.Cli { command as "COMMAND" }
 Inputs is cli.Cli { ratings as "RATINGS", readings as "READINGS" }
@@ -66,9 +69,9 @@ fn print_conversions(inputs: Inputs) {
 }
 
 fn print_report(options: Compare) {
-  (_, conversions) = recalculate(options.inputs)
+  (tables, conversions) = recalculate(options.inputs)
   if conversions.is_empty() { fail Failure.bad_data("there are no readings to compare") }
-  io.with_stdout(add => add(report.text(conversions, options.max_gap)))
+  io.with_stdout(add => add(report.text(tables, conversions, options.max_gap, options.top)))
 }
 
 fn run(command: Command) {

@@ -81,15 +81,16 @@ test "a reader that goes away ends the tool with 141" with scenarios {
 }
 
 // Changes one byte of one file, or cuts the file off there.
-test "damaged input is converted or refused" (position: u16, new_byte: u8?) with scenarios {
+test "damaged input is used or refused" (position: u16, new_byte: u8?) with scenarios {
   (name, text) = each(("ratings", ratings), ("shifts", shifts), ("readings", readings))
+  command = each("convert", "compare")
   var damaged = copy text.bytes
   at = Int(position) % damaged.size
   if new_byte is some(byte) { damaged[at] = byte } else { damaged.truncate(at) }
 
   with_tool(() => {
     write_file(name, damaged)
-    outcome = run_command("convert ratings readings --corrections shifts")
+    outcome = run_command("{command} ratings readings --corrections shifts")
     expect outcome.exit_code == 0 or (outcome.exit_code == 1 and outcome.stdout.is_empty())
   })
 }
@@ -124,6 +125,16 @@ test "compare ranks the peaks, adds up the volumes and marks the estimates" with
     2003   1.0  23,976,000 e  26,568,000 e  +10.8% e
      All   3.0  36,072,000 e  37,860,480 e   +5.0% e
 
+    Largest differences in m3/s: the worst reading in each stretch of a table
+         Table         Stretch                  Time  Height  Shift  Old flow    New flow    Change
+    2002-10-01      over 4.000  2003-06-01T00:00:00Z   5.000  0.000   315.000 e   375.000 e  +19.0% e
+    2000-01-01  1.000 to 4.000  2000-06-01T00:00:00Z   2.000  0.000    60.000      40.000    -33.3%
+
+    Largest differences in percent: the worst reading in each stretch of a table
+         Table         Stretch                  Time  Height  Shift  Old flow    New flow     Change
+    2000-01-01  1.000 to 4.000  2001-06-02T00:00:00Z   1.000  0.500    10.000      22.500    +125.0%
+    2002-10-01      over 4.000  2003-06-01T00:00:00Z   5.000  0.000   315.000 e   375.000 e   +19.0% e
+
     """
   with_tool(() => {
     expect run_command("compare ratings - --corrections shifts", input: floods)
@@ -138,6 +149,14 @@ test "--max-gap says how long a gap the volumes bridge" with scenarios {
     expect run_command("compare ratings - --max-gap 8736h", input: floods).stdout
       .contains(" All  367.0  ")
     expect run_command("compare ratings - --max-gap=-1h", input: floods).exit_code == 2
+  })
+}
+
+test "--top limits the differences, and there may be none" with scenarios {
+  with_tool(() => {
+    expect run_command("compare ratings - --top 1", input: floods).stdout.count(":00Z") == 2
+    expect run_command("compare ratings -", input: "time,height\n2000-01-01T00:00:00Z,4").stdout
+      .ends_with("The methods agree on every reading.\n")
   })
 }
 

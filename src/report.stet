@@ -3,14 +3,25 @@ import time
 import unicode
 import ./cells
 import ./conversion { Conversion }
+import ./differences { Difference, Stretch }
+import ./listing
 import ./periods { Period, Year }
+import ./rating { Table }
 import ./totals
 
-pub fn text(record: [Conversion], max_gap: Duration) -> Text {
+pub fn text(tables: [Table], record: [Conversion], max_gap: Duration, top: Size) -> Text {
   require record.size > 0
 
   summary = periods.summarize(record, max_gap)
-  sections = [heading(record), peaks(summary.years), volumes(summary.years, summary.whole)]
+  by_amount = differences.largest(tables, record, :amount)
+  by_share = differences.largest(tables, record, :share)
+  sections = [
+    heading(record),
+    peaks(summary.years),
+    volumes(summary.years, summary.whole),
+    largest_differences("in m3/s", tables, by_amount.first_items(top)),
+    largest_differences("in percent", tables, by_share.first_items(top)),
+  ]
   sections.join("\n")
 }
 
@@ -65,6 +76,37 @@ fn volume_row(label: Str, period: Period) -> List<Text> {
   (older, newer) = (period.older.volume, period.newer.volume)
   days = (period.covered.float_seconds() / 86_400.0).to_fixed(1)
   [label, days, cells.volume(older), cells.volume(newer), cells.volume_change(older, newer)]
+}
+
+fn largest_differences(measure: Str, tables: [Table], found: [Difference]) -> Text {
+  title = "Largest differences {measure}: the worst reading in each stretch of a table"
+  if found.is_empty() { return "{title}\nThe methods agree on every reading.\n" }
+
+  var rows: List<List<Text>> = [
+    ["Table", "Stretch", "Time", "Height", "Shift", "Old flow  ", "New flow  ", "Change  "],
+  ]
+  for Difference { stretch, converted } in found {
+    rows.push([
+      "{tables[converted.table_index].from}",
+      stretch_text(stretch),
+      listing.time_text(converted.reading.time),
+      "{converted.reading.height}",
+      "{converted.shift}",
+      cells.flow(converted.old_flow),
+      cells.flow(converted.new_flow),
+      cells.flow_change(converted.old_flow, converted.new_flow),
+    ])
+  }
+
+  section(title, rows)
+}
+
+fn stretch_text(stretch: Stretch) -> Text {
+  match stretch {
+    :under(bottom) => "under {bottom}"
+    :between(low, high) => "{low} to {high}"
+    :over(top) => "over {top}"
+  }
 }
 
 // The first row names the columns.
