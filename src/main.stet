@@ -2,10 +2,12 @@
 import cli
 import io
 import system
+import time
 import ./conversion { Conversion }
 import ./corrections { Schedule }
 import ./files
 import ./listing
+import ./made_up { River }
 import ./rating { Table }
 import ./report
 
@@ -15,6 +17,7 @@ data Options { command: Command }
 type Command =
   | convert(Inputs)   // print each reading's old and new flow, as CSV
   | compare(Compare)  // report on peaks, volumes and the largest differences
+  | make_up(MakeUp)   // print made-up gauge readings, as CSV
 
 data Inputs {
   ratings: cli.File,         // rating tables, with the columns from, height and flow
@@ -28,7 +31,15 @@ data Compare {
   top: Top = 5,             // how many of the largest differences to list
 }
 
-type Top = Size where it >= 1
+data MakeUp {
+  from: time.Date,          // the first day
+  to: time.Date,            // the last day
+  interval: Interval = 1h,  // the time between readings
+  seed: u64 = 1,            // another seed gives other storms
+} where from <= to, "--to is before --from"
+
+type Interval = Duration where it > 0s, "has to be more than zero"
+type Top = Int where it >= 1
 
 Options is cli.Cli { command as "COMMAND" }
 Inputs is cli.Cli { ratings as "RATINGS", readings as "READINGS" }
@@ -74,11 +85,25 @@ fn print_report(options: Compare) {
   io.with_stdout(add => add(report.text(tables, conversions, options.max_gap, options.top)))
 }
 
+fn print_made_up(options: MakeUp) {
+  var now = options.from.start_of_day()
+  end = options.to.start_of_day() + 24h
+  var river = River(options.seed, now)
+  io.with_stdout(add => {
+    add("time,height\n")
+    while now < end {
+      add("{listing.time_text(now)},{river.read_at(now).height}\n")
+      now += options.interval
+    }
+  })
+}
+
 fn run(command: Command) {
   {
     match command {
       :convert(inputs) => print_conversions(inputs)
       :compare(options) => print_report(options)
+      :make_up(options) => print_made_up(options)
     }
   } catch io.Error(e) {
     fail Failure.write_failed("the output is incomplete: {e}")

@@ -51,6 +51,17 @@ test "convert lists both flows of each reading, and what they rest on" with scen
   })
 }
 
+test "made-up readings run from the first day through the last, and can be compared"
+    with scenarios {
+  with_tool(() => {
+    made = run_command("make-up --from 2000-02-28 --to 2000-03-01 --interval 6h").stdout
+    expect run_command("compare ratings -", input: made).stdout
+      .starts_with("Readings: 12, from 2000-02-28 to 2000-03-01\n")
+    expect run_command("make-up --from 2000-01-02 --to 2000-01-01").exit_code == 2
+    expect run_command("make-up --from 2000-01-01 --to 2000-01-01 --interval 0s").exit_code == 2
+  })
+}
+
 test "bad data is refused before anything is printed" with scenarios {
   with_tool(() => {
     expect run_command("convert readings readings")
