@@ -33,7 +33,7 @@ fn each_record<T: csv.Csv + Owned>(text: Str, handle: fn(T, Size) fails BadFile)
   } catch e {
     fail match e {
       BadFile(bad) => bad
-      csv.ParseError(reason) => BadFile { message: "{reason}" }
+      csv.ParseError(reason) => BadFile { message: "line {reason.line}: {reason.kind.message()}" }
       csv.RecordError(reason) => BadFile {
         message: "line {reason.line}: {reason.column}: {reason.message}",
       }
@@ -73,6 +73,11 @@ pub fn parse_corrections(text: Str) -> Schedule {
 pub fn parse_readings(text: Str) -> List<Reading> {
   var readings = List<Reading>()
   each_record<ReadingLine>(text, (entry, line) => {
+    // An offset can carry a time past the calendar's ends, where it would be given the wrong date.
+    if not (time.min_millis <= entry.time.ms() <= time.max_millis) {
+      fail BadFile { message: "line {line}: the time is outside the years 0 to 9999 in UTC" }
+    }
+
     if readings.last() is some(last) and entry.time <= last.time {
       fail BadFile { message: "line {line}: the time isn't later than the reading before" }
     }

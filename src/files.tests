@@ -41,6 +41,21 @@ test "readings are in order of time, with no two at once" {
     == "line 3: the time isn't later than the reading before"
 }
 
+test "an offset can't carry a time off the calendar" {
+  outside = each(
+    "0000-01-01T00:00:00+10:00",
+    "0000-01-01T00:00:59.999999+00:01",
+    "9999-12-31T23:00:00-01:00",
+  )
+  expect readings_refusal("{outside},1") == "line 2: the time is outside the years 0 to 9999 in UTC"
+  expect readings_refusal("0000-01-01T00:00:00Z,1\n9999-12-31T23:59:59.999999Z,1") == "accepted"
+}
+
+test "a fault in the CSV itself is given with its line" {
+  expect refusal(() => parse_readings("time,height,Height\n"))
+    == "line 1: two columns have the same name"
+}
+
 test "a height that is blank, too fine or out of range is refused" {
   height = each("", "1.0001", "10000.001", "NaN")
   expect readings_refusal("2000-01-01T00:00:00Z,{height}").starts_with("line 2: height: ")
