@@ -3,6 +3,7 @@ import time
 import ./conversion { Conversion }
 import ./marked { Marked }
 import ./totals { Microlitres, Peak, Sample }
+import ./units { Flow }
 
 pub data Summary { peak: Peak, volume: Marked<Microlitres> }
 pub data Period { covered: Duration, older: Summary, newer: Summary }
@@ -17,12 +18,27 @@ fn water_year(moment: Moment) -> Int {
   Int(date.year) + if date.month >= first_month { 1 } else { 0 }
 }
 
+spec fn is_peak_over(peak: Peak, flow: Marked<Flow>) -> Bool {
+  flow.value <= peak.flow.value
+    and if flow.value == peak.flow.value and flow.is_estimate {
+      peak.flow.is_estimate
+    } else {
+      true
+    }
+}
+
 fn period_of(record: [Conversion], spans: [Duration]) -> Period {
   require record.size > 0, spans.size == record.size
 
   // A volume is an estimate just when one of its readings is.
   claim result.older.volume.is_estimate == record.any(converted => converted.old_flow.is_estimate)
   claim result.newer.volume.is_estimate == record.any(converted => converted.new_flow.is_estimate)
+
+  // So is a peak that an estimate reached.
+  claim every converted in record {
+    is_peak_over(result.older.peak, converted.old_flow)
+      and is_peak_over(result.newer.peak, converted.new_flow)
+  }
 
   var older = List<Sample>(), newer = List<Sample>(), covered = 0s
   for at, converted in record {

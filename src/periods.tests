@@ -1,5 +1,4 @@
 import ./samples { converted, moment }
-import ./units { Flow }
 
 test "a water year begins with October" {
   expect water_year(moment("2000-09-30T23:59:59Z")) == 2000
