@@ -19,3 +19,27 @@ SPEC.md is a brief, so these were decided here. The district should confirm them
 5. A correction does nothing before it begins, never overshoots as it phases in, and is whole on the
    day that it's complete.
 6. A bigger flood never ranks below a smaller one.
+
+## Other rules
+- A table needs two rows with a flow above zero. Neighbouring rows may list the same flow. If no row
+  lists a flow of zero, its heights have to be above the gauge's zero.
+- Beyond the table, each method carries on its nearest segment. The old one stops at zero flow, and
+  the new one reaches zero at the dry height.
+- Between the dry height and the lowest row that flows, the new method carries on its lowest segment,
+  since zero has no logarithm. That's not an estimate if the table lists the dry height.
+- A new flow is an estimate if the height is beyond the table either as read or as corrected.
+- The old method ignores corrections.
+- A correction belongs to the table in force on the day that it begins. Corrections can't overlap,
+  one whose two dates are equal takes effect at once, and a phased shift is rounded to a millimetre.
+- Each reading stands for the time halfway to its neighbours, and all of that counts in its own water
+  year. A gap longer than `--max-gap`, 48 hours by default, adds no volume and no days.
+- A water year is named for the year in which it ends. One with any reading is ranked, however few
+  days it covers.
+- Equal peaks share a rank. An estimated peak is ranked at its estimated size, and the mark is on the
+  flow and not the rank.
+- The lists of largest differences have one reading from each stretch between two rows of a table,
+  by the height as read. A change from no flow prints as "from 0", and counts as the largest percent.
+- Heights and shifts have to be within 10,000 m of zero, and flows at most 100,000,000 m3/s, so that
+  the C module can't overflow. A number with more than three places is refused, and not rounded.
+- Nothing is skipped. A line that can't be read, a reading older than every table, or one whose flow
+  would be over that limit stops the command before it prints anything.
