@@ -9,7 +9,7 @@ import ./files
 import ./listing
 import ./made_up { River }
 import ./rating { Table }
-import ./report
+import ./report { Top }
 
 // Converts gauge heights to river flows, by the district's old method and by the new one.
 data Options { command: Command }
@@ -39,7 +39,6 @@ data MakeUp {
 } where from <= to, "--to is before --from"
 
 type Interval = Duration where it > 0s, "has to be more than zero"
-type Top = Int where it >= 1
 
 Options is cli.Cli { command as "COMMAND" }
 Inputs is cli.Cli { ratings as "RATINGS", readings as "READINGS" }

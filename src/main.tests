@@ -166,6 +166,8 @@ test "--max-gap says how long a gap the volumes bridge" with scenarios {
 test "--top limits the differences, and there may be none" with scenarios {
   with_tool(() => {
     expect run_command("compare ratings - --top 1", input: floods).stdout.count(":00Z") == 2
+    expect run_command("compare ratings - --top {Int.max_value()}", input: floods)
+      == run_command("compare ratings -", input: floods)
     expect run_command("compare ratings -", input: "time,height\n2000-01-01T00:00:00Z,4").stdout
       .ends_with("The methods agree on every reading.\n")
   })

@@ -9,7 +9,10 @@ import ./periods { Period, Year }
 import ./rating { Table }
 import ./totals
 
-pub fn text(tables: [Table], record: [Conversion], max_gap: Duration, top: Size) -> Text {
+// How many of the largest differences to list.
+pub type Top = Int where it >= 1
+
+pub fn text(tables: [Table], record: [Conversion], max_gap: Duration, top: Top) -> Text {
   require record.size > 0
 
   summary = periods.summarize(record, max_gap)
