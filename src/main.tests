@@ -153,6 +153,38 @@ test "compare ranks the peaks, adds up the volumes and marks the estimates" with
   })
 }
 
+// The second reading is lower, but by then the shift is 0.1 m, which lifts it over the table.
+test "a figure that only a correction makes an estimate is marked, on its own date" with scenarios {
+  input = "time,height\n2001-01-01T00:00:00Z,4\n2001-01-03T00:00:00Z,3.95"
+  expected = """
+    Readings: 2, from 2001-01-01 to 2001-01-03
+    Beyond the table: 0 by the old method, 1 by the new
+    An e marks an estimate: a figure that uses a reading beyond the table.
+
+    Flood peaks, in m3/s: the highest flow of each water year (October to September)
+    Rank  Was  Move  Year    Old date  Old peak      New date  New peak    Change
+       1    1        2001  2001-01-01   160.000    2001-01-03   164.025 e   +2.5% e
+
+    Volumes, in m3, over the days that the readings cover
+    Year  Days  Old volume    New volume    Change
+    2001   2.0  27,432,000    27,995,760 e   +2.1% e
+     All   2.0  27,432,000    27,995,760 e   +2.1% e
+
+    Largest differences in m3/s: the worst reading in each stretch of a table
+         Table         Stretch                  Time  Height  Shift  Old flow    New flow    Change
+    2000-01-01  1.000 to 4.000  2001-01-03T00:00:00Z   3.950  0.100   157.500     164.025 e   +4.1% e
+
+    Largest differences in percent: the worst reading in each stretch of a table
+         Table         Stretch                  Time  Height  Shift  Old flow    New flow    Change
+    2000-01-01  1.000 to 4.000  2001-01-03T00:00:00Z   3.950  0.100   157.500     164.025 e   +4.1% e
+
+    """
+  with_tool(() => {
+    expect run_command("compare ratings - --corrections shifts", input)
+      == CommandResult { stdout: expected }
+  })
+}
+
 test "--max-gap says how long a gap the volumes bridge" with scenarios {
   with_tool(() => {
     expect run_command("compare ratings - --max-gap 23h", input: floods).stdout
