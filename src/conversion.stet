@@ -30,9 +30,12 @@ Unconvertible is Shown {
 
 // The flow is an estimate if the height is beyond the table either as it was read or as corrected.
 pub fn new_flow(table: Table, schedule: Schedule, reading: Reading) -> Marked<Flow>? {
-  claim if result is some(flow) and table.is_beyond(reading.height) { flow.is_estimate }
-  claim if result is some(flow) and not flow.is_estimate {
-    not table.is_beyond(reading.height + shift_for(table, schedule, reading.time))
+  spec corrected = reading.height + schedule.shift_at(table.from.start_of_day(), reading.time)
+  claim if result is some(flow) {
+    flow.value == curve.flow_at(table, corrected)
+      and flow.is_estimate == (table.is_beyond(reading.height) or table.is_beyond(corrected))
+  } else {
+    curve.is_too_high(table, corrected)
   }
 
   // Without a correction, a listed height returns exactly its listed flow.

@@ -42,6 +42,7 @@ fn Segment.depth_for(self, flow: Int) -> F64 {
 fn Segment.search(self, depth: Int, least: Int, most: Int) -> Int {
   require 0 <= least <= most
   claim least <= result <= most
+  claim result == least or @depth_for(result) < F64(depth)
 
   if least == most { return least }
   middle = most - (most - least) / 2
@@ -76,7 +77,13 @@ fn bounds_of(table: Table, rows_below: Size) -> (Int, Int) {
   (least, most)
 }
 
-// Returns none if the height is so far above the table that its flow is more than `max_flow`.
+// The height is so far above the table that the highest segment has passed `max_flow`.
+pub spec fn is_too_high(table: Table, height: Level) -> Bool {
+  table.rows.all(row => height > row.height)
+    and segment_of(table, table.rows.size).depth_for(max_flow.units + 1)
+      < F64(depth_of(table, height))
+}
+
 pub fn flow_at(table: Table, height: Level) -> Flow? {
   // A listed height returns exactly its listed flow.
   claim every row in table.rows {
@@ -84,6 +91,7 @@ pub fn flow_at(table: Table, height: Level) -> Flow? {
   }
 
   claim if table.rows.any(row => height <= row.height) { result is not none }
+  claim if result is none { is_too_high(table, height) }
 
   Flow.of(CubicMetresPerSecond.units(litres_at(table, height)))
 }

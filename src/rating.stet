@@ -10,6 +10,8 @@ pub type Table {
   pub readonly dry_rows: Size,  // how many rows, at the bottom, list no flow
 }
   claim @dry_rows + 2 <= @rows.size
+  claim every at, row in @rows { (row.flow == 0) == (at < @dry_rows) }
+  claim @dry_rows > 0 or @rows[0].height > 0
   claim every i in 0..@rows.size {
     every j in i + 1..@rows.size {
       @rows[i].height < @rows[j].height and @rows[i].flow <= @rows[j].flow
@@ -29,7 +31,17 @@ Flaw is Shown {
   }
 }
 
+spec fn is_flawless(rows: [Row]) -> Bool {
+  rows.size >= 2
+    and rows[rows.size - 2].flow > 0
+    and (rows[0].flow == 0 or rows[0].height > 0)
+    and every at in 1..rows.size {
+      rows[at - 1].height < rows[at].height and rows[at - 1].flow <= rows[at].flow
+    }
+}
+
 pub fn Table.of(from: time.Date, rows: [Row]) -> Table {
+  claim succeeds == is_flawless(rows)
   claim if succeeds { result.from == from and result.rows == rows }
 
   for at in 1..rows.size {
@@ -38,7 +50,7 @@ pub fn Table.of(from: time.Date, rows: [Row]) -> Table {
     if row.flow < rows[at - 1].flow { fail Flaw.flow_falls(row.height) }
   }
 
-  dry_rows = rows.count(row => row.flow == 0)
+  dry_rows = rows.partition_point(row => row.flow == 0)
   if rows.size - dry_rows < 2 { fail Flaw.too_few_rows }
   if dry_rows == 0 and rows[0].height <= 0 { fail Flaw.no_dry_height }
 
@@ -47,6 +59,9 @@ pub fn Table.of(from: time.Date, rows: [Row]) -> Table {
 
 // The height at which the river stops flowing. Unless the table lists it, it's the gauge's zero.
 pub fn Table.dry_height(self) -> Height {
+  // So each row that flows has a depth above zero, and a logarithm.
+  claim every row in @rows { (row.flow > 0) == (row.height > result) }
+
   if @dry_rows == 0 { 0 } else { @rows[@dry_rows - 1].height }
 }
 
