@@ -82,8 +82,15 @@ fn old_table(table: Table) -> OldTable {
 
 fn old_day(date: time.Date) -> Int { Int(date.year) * 10_000 + Int(date.month) * 100 + date.day }
 
+// Of the tables that had begun by that day, it's the newest.
+spec fn is_in_force(table: Table, tables: [Table], day: time.Date) -> Bool {
+  table.from <= day and not tables.any(other => table.from < other.from <= day)
+}
+
 spec fn is_converted(tables: [Table], schedule: Schedule, conversion: Conversion) -> Bool {
   tables.get(conversion.table_index) is some(table)
+    and is_in_force(table, tables, time.date(conversion.reading.time))
+    and conversion.shift == schedule.shift_at(table.from.start_of_day(), conversion.reading.time)
     and new_flow(table, schedule, conversion.reading) == conversion.new_flow
     and conversion.old_flow.is_estimate == table.is_beyond(conversion.reading.height)
 }

@@ -7,9 +7,22 @@ pub data OldTable { first_day: Int, heights: List<Int>, flows: List<Int> }
 // `table_index` is -1 if no table had begun, and then `flow` is 0.
 pub data OldAnswer { table_index: Int, flow: Int }
 
+// The table has begun by that day, and no other that has begun is newer.
+fn is_right_table(tables: [OldTable], day: Int, table_index: Int) -> Bool {
+  if table_index == -1 { return tables.all(table => day < table.first_day) }
+
+  tables.get(table_index) is some(picked)
+    and picked.first_day <= day
+    and not tables.any(other => picked.first_day < other.first_day <= day)
+}
+
+// Nothing can be proved of C code, so its answers are checked on every call.
 pub port Legacy {
   // Converts a whole record in one call, since each call crosses to another process.
   convert(tables: [OldTable], days: [Int], heights: [Int]) readonly -> List<OldAnswer>
     require days.size == heights.size
     guarded claim result.size == days.size
+    guarded claim every at, answer in result {
+      is_right_table(tables, days[at], answer.table_index)
+    }
 }
