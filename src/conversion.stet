@@ -87,11 +87,19 @@ spec fn is_in_force(table: Table, tables: [Table], day: time.Date) -> Bool {
   table.from <= day and not tables.any(other => table.from < other.from <= day)
 }
 
+// So a listed height has exactly its listed flow.
+spec fn agrees_with_rows(table: Table, height: Height, flow: CubicMetresPerSecond) -> Bool {
+  every row in table.rows {
+    (height < row.height or flow >= row.flow) and (height > row.height or flow <= row.flow)
+  }
+}
+
 spec fn is_converted(tables: [Table], schedule: Schedule, conversion: Conversion) -> Bool {
   tables.get(conversion.table_index) is some(table)
     and is_in_force(table, tables, time.date(conversion.reading.time))
     and conversion.shift == schedule.shift_at(table.from.start_of_day(), conversion.reading.time)
     and new_flow(table, schedule, conversion.reading) == conversion.new_flow
+    and agrees_with_rows(table, conversion.reading.height, conversion.old_flow.value)
     and conversion.old_flow.is_estimate == table.is_beyond(conversion.reading.height)
 }
 
@@ -100,6 +108,23 @@ pub fn convert(tables: [Table], schedule: Schedule, readings: [Reading]) -> List
   claim if succeeds { result.map(conversion => conversion.reading) == readings }
   claim if succeeds {
     every conversion in result { is_converted(tables, schedule, conversion) }
+  }
+
+  // A record is refused only for one of its own readings, and for the reason that's given.
+  claim if fails :no_table(refused) {
+    readings.has(refused) and tables.all(table => time.date(refused.time) < table.from)
+  }
+
+  claim if fails :too_high(refused) {
+    is_old_flow_too_great = any Legacy.convert returned given {
+      any at, answer in given { readings.get(at) == refused and answer.flow > max_flow.units }
+    }
+
+    readings.has(refused) and any table in tables {
+      is_above = table.rows.all(row => refused.height > row.height)
+      is_in_force(table, tables, time.date(refused.time))
+        and (new_flow(table, schedule, refused) is none or (is_above and is_old_flow_too_great))
+    }
   }
 
   answers = Legacy.convert(

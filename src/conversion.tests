@@ -48,6 +48,17 @@ test "a reading is refused if it has no table, or too great a flow" {
   expect convert_one(4000, shift: 0) fails :too_high(_)
 }
 
+// The correction keeps the new flow inside the table, so only the old one can be too great.
+fn convert_steep(height: Height) -> Conversion {
+  table = table_of([(1, 20_000_000), (2, 60_000_000)])
+  convert([table], shifted_by(-2), [reading_at("2000-06-01T00:00:00Z", height)])[0]
+}
+
+test "an old flow can reach the limit, but not pass it" {
+  expect convert_steep(3).old_flow.value == max_flow
+  expect convert_steep(3.001) fails :too_high(_)
+}
+
 test "the table is the latest that has begun" (starts: List<u16>, day: u16) {
   first = date("1990-01-01")
   dates = Set.of(starts).map(start => first.plus_days(Int(start)) else panic("too late"))
@@ -70,5 +81,20 @@ test "the old method too keeps listed flows, and never falls" (sketch: Sketch, s
   expect flows.is_sorted()
   for row in table.rows {
     expect flows[heights.find(row.height) else panic("it's listed")] == row.flow.units
+  }
+}
+
+test "the old flow is the straight line's, to the nearest litre" (sketch: Sketch, step: u16) {
+  table = sketch.table()
+  heights = sketch.heights_to_try(step)
+  answers =
+    Legacy.convert([old_table(table)], heights.map(_ => 20000101), heights.map(h => h.units))
+
+  for at, height in heights {
+    above = table.rows.count(row => row.height < height).clamp(1, table.rows.size - 1)
+    (low, high) = (table.rows[above - 1], table.rows[above])
+    slope = F64(high.flow - low.flow) / F64(high.height - low.height)
+    expected = max(F64(low.flow) + slope * F64(height - low.height), 0.0)
+    expect (F64(answers[at].flow) / 1000.0).is_near(expected, 0.0005 + 1e-7)
   }
 }

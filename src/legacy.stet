@@ -16,6 +16,15 @@ fn is_right_table(tables: [OldTable], day: Int, table_index: Int) -> Bool {
     and not tables.any(other => picked.first_day < other.first_day <= day)
 }
 
+// A listed height has its listed flow, and any other's is between those of the rows on either side.
+fn OldTable.allows(self, height: Int, flow: Int) -> Bool {
+  above = @heights.partition_point(listed => listed < height)
+  if @heights.get(above) == height { return flow == @flows[above] }
+
+  least = if above > 0 { @flows[above - 1] } else { 0 }
+  least <= flow and (above == @flows.size or flow <= @flows[above])
+}
+
 // Nothing can be proved of C code, so its answers are checked on every call.
 pub port Legacy {
   // Converts a whole record in one call, since each call crosses to another process.
@@ -24,5 +33,8 @@ pub port Legacy {
     guarded claim result.size == days.size
     guarded claim every at, answer in result {
       is_right_table(tables, days[at], answer.table_index)
+    }
+    guarded claim every at, answer in result {
+      answer.table_index == -1 or tables[answer.table_index].allows(heights[at], answer.flow)
     }
 }
