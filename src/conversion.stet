@@ -9,6 +9,12 @@ import ./units { CubicMetresPerSecond, Flow, Height, Shift, max_flow }
 
 pub data Reading { time: Moment, height: Height }
 
+pub spec fn is_in_order(readings: [Reading]) -> Bool {
+  every i in 0..readings.size {
+    every j in i + 1..readings.size { readings[i].time < readings[j].time }
+  }
+}
+
 pub data Conversion {
   reading: Reading,
   table_index: Size,

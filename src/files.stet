@@ -71,6 +71,8 @@ pub fn parse_corrections(text: Str) -> Schedule {
 }
 
 pub fn parse_readings(text: Str) -> List<Reading> {
+  claim if succeeds { conversion.is_in_order(result) }
+
   var readings = List<Reading>()
   each_record<ReadingLine>(text, (entry, line) => {
     // An offset can carry a time past the calendar's ends, where it would be given the wrong date.

@@ -14,31 +14,36 @@ const first_month = 10
 
 // A water year runs from October to September, and is named for the year in which it ends.
 fn water_year(moment: Moment) -> Int {
+  spec months = 12 * time.date(moment).year + time.date(moment).month
+  claim 12 * (result - 1) + 10 <= months <= 12 * result + 9
+
   date = time.date(moment)
   Int(date.year) + if date.month >= first_month { 1 } else { 0 }
 }
 
-spec fn is_peak_over(peak: Peak, flow: Marked<Flow>) -> Bool {
-  flow.value <= peak.flow.value
-    and if flow.value == peak.flow.value and flow.is_estimate {
-      peak.flow.is_estimate
-    } else {
-      true
-    }
+// A volume is an estimate just when one of its readings is. The peak is the greatest flow, at a
+// time when it was reached, and is an estimate just when a reading that reached it is.
+spec fn is_summary_of(
+  summary: Summary,
+  record: [Conversion],
+  flow: fn(Conversion) -> Marked<Flow>,
+) -> Bool {
+  Summary { peak, volume } = summary
+  volume.is_estimate == record.any(one => flow(one).is_estimate)
+    and record.all(one => flow(one).value <= peak.flow.value)
+    and record.any(one => flow(one).value == peak.flow.value and one.reading.time == peak.time)
+    and peak.flow.is_estimate
+      == record.any(one => flow(one).value == peak.flow.value and flow(one).is_estimate)
+}
+
+spec fn is_period_of(period: Period, record: [Conversion]) -> Bool {
+  is_summary_of(period.older, record, converted => converted.old_flow)
+    and is_summary_of(period.newer, record, converted => converted.new_flow)
 }
 
 fn period_of(record: [Conversion], spans: [Duration]) -> Period {
   require record.size > 0, spans.size == record.size
-
-  // A volume is an estimate just when one of its readings is.
-  claim result.older.volume.is_estimate == record.any(converted => converted.old_flow.is_estimate)
-  claim result.newer.volume.is_estimate == record.any(converted => converted.new_flow.is_estimate)
-
-  // So is a peak that an estimate reached.
-  claim every converted in record {
-    is_peak_over(result.older.peak, converted.old_flow)
-      and is_peak_over(result.newer.peak, converted.new_flow)
-  }
+  claim is_period_of(result, record)
 
   var older = List<Sample>(), newer = List<Sample>(), covered = 0s
   for at, converted in record {
@@ -54,18 +59,74 @@ fn summary_of(samples: [Sample]) -> Summary {
   Summary { peak: totals.peak(samples), volume: totals.volume(samples) }
 }
 
+spec fn readings_of(year: Int, record: [Conversion]) -> [Conversion] {
+  record.filter(converted => water_year(converted.reading.time) == year)
+}
+
 // The record is in order of time. All of a reading's span goes to its own year, so the years'
 // volumes add up to the whole record's.
 pub fn summarize(record: [Conversion], max_gap: Duration) -> Periods {
   require record.size > 0
+  proved require conversion.is_in_order(record.map(converted => converted.reading))
+  claim is_period_of(result.whole, record)
 
+  // Each water year that has a reading is listed once, and is summed up from just its own readings.
+  claim every year in result.years { is_period_of(year.period, readings_of(year.number, record)) }
+  claim every converted in record {
+    result.years.any(year => year.number == water_year(converted.reading.time))
+  }
+
+  claim every at in 1..result.years.size { result.years[at - 1].number < result.years[at].number }
+
+  proof years_are_in_order(record)
   spans = totals.spans(record.map(converted => converted.reading.time), max_gap)
   var years = List<Year>(), start = 0
-  for run in record.chunks_by(converted => water_year(converted.reading.time)) {
-    period = period_of(run, spans[start..start + run.size])
-    years.push(Year { number: water_year(run[0].reading.time), period })
-    start += run.size
+  while start < record.size {
+    invariant 0 <= start <= record.size
+    invariant every year in years { is_period_of(year.period, readings_of(year.number, record)) }
+    invariant every at in 0..start {
+      years.any(year => year.number == water_year(record[at].reading.time))
+    }
+
+    invariant every at in 1..years.size { years[at - 1].number < years[at].number }
+    invariant start == record.size
+      or every year in years { year.number < water_year(record[start].reading.time) }
+
+    number = water_year(record[start].reading.time)
+    end = record.partition_point(converted => water_year(converted.reading.time) <= number)
+    proof year_is_one_run(record, number, start, end)
+    years.push(Year { number, period: period_of(record[start..end], spans[start..end]) })
+    start = end
   }
 
   Periods { years, whole: period_of(record, spans) }
+}
+
+proof fn water_year_never_falls(earlier: Moment, later: Moment) {
+  require earlier <= later
+  claim water_year(earlier) <= water_year(later)
+
+  time.date_round_trip_from_day(earlier.ms().floor_div(86_400_000))
+  time.date_round_trip_from_day(later.ms().floor_div(86_400_000))
+  time.epoch_day_is_monotonic(time.date(later), time.date(earlier))
+}
+
+proof fn years_are_in_order(record: [Conversion]) {
+  require conversion.is_in_order(record.map(converted => converted.reading))
+  claim every i in 0..record.size {
+    every j in i..record.size {
+      water_year(record[i].reading.time) <= water_year(record[j].reading.time)
+    }
+  } by {
+    water_year_never_falls(record[i].reading.time, record[j].reading.time)
+  }
+}
+
+proof fn year_is_one_run(record: [Conversion], year: Int, start: Int, end: Int) {
+  require 0 <= start <= end <= record.size
+  require every at, converted in record {
+    (water_year(converted.reading.time) == year) == (start <= at < end)
+  }
+
+  claim readings_of(year, record) == record[start..end]
 }

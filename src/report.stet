@@ -14,6 +14,7 @@ pub type Top = Int where it >= 1
 
 pub fn text(tables: [Table], record: [Conversion], max_gap: Duration, top: Top) -> Text {
   require record.size > 0
+  proved require conversion.is_in_order(record.map(converted => converted.reading))
 
   summary = periods.summarize(record, max_gap)
   by_amount = differences.largest(tables, record, :amount)

@@ -43,11 +43,8 @@ pub fn peak(samples: [Sample]) -> Peak {
     sample.time == result.time and sample.flow.value == result.flow.value
   }
 
-  claim every sample in samples {
-    if sample.flow.value == result.flow.value and sample.flow.is_estimate {
-      result.flow.is_estimate
-    }
-  }
+  claim result.flow.is_estimate
+    == samples.any(sample => sample.flow.value == result.flow.value and sample.flow.is_estimate)
 
   var highest = Peak { time: samples[0].time, flow: samples[0].flow }
   for sample in samples {
