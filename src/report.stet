@@ -6,8 +6,8 @@ import ./conversion { Conversion }
 import ./differences { Difference, Stretch }
 import ./listing
 import ./periods { Period, Year }
+import ./ranking { Ranked }
 import ./rating { Table }
-import ./totals
 
 // How many of the largest differences to list.
 pub type Top = Int where it >= 1
@@ -43,16 +43,11 @@ fn heading(record: [Conversion]) -> Text {
 }
 
 fn peaks(years: [Year]) -> Text {
-  old_peaks = years.map(year => year.period.older.peak.flow.value)
-  new_peaks = years.map(year => year.period.newer.peak.flow.value)
-
   var rows: List<List<Text>> = [
     ["Rank", "Was", "Move", "Year", "Old date", "Old peak  ", "New date", "New peak  ", "Change  "],
   ]
-  for year in years.sorted_by(year => -year.period.newer.peak.flow.value.units) {
+  for Ranked { year, old_rank, new_rank } in ranking.rank_years(years) {
     (older, newer) = (year.period.older.peak, year.period.newer.peak)
-    old_rank = totals.rank(older.flow.value, old_peaks)
-    new_rank = totals.rank(newer.flow.value, new_peaks)
     rows.push([
       "{new_rank}",
       "{old_rank}",

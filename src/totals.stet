@@ -61,7 +61,7 @@ pub fn peak(samples: [Sample]) -> Peak {
 // The greatest flood is 1, and equal floods share a rank.
 pub fn rank(flow: Flow, among: [Flow]) -> Int { 1 + among.count(other => other > flow) }
 
-pub proof fn a_bigger_flood_ranks_higher(bigger: Flow, smaller: Flow, among: [Flow]) {
-  require bigger > smaller, among.has(bigger)
-  claim rank(bigger, among) < rank(smaller, among)
+pub proof fn a_bigger_flood_ranks_higher(flood: Flow, other: Flow, among: [Flow]) {
+  require among.has(flood)
+  claim (rank(flood, among) < rank(other, among)) == (flood > other)
 }
