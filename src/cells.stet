@@ -3,27 +3,29 @@ import ./marked { Marked }
 import ./totals { Microlitres }
 import ./units { Flow }
 
+pub spec fn has_mark(cell: Str) -> Bool { cell.ends_with(" e") }
+
 // The blank in place of a mark keeps a column's digits in line.
 fn with_mark(figure: Str, is_estimate: Bool) -> Text {
   if is_estimate { "{figure} e" } else { "{figure}  " }
 }
 
 pub fn flow(marked_flow: Marked<Flow>) -> Text {
-  claim if marked_flow.is_estimate { result.ends_with(" e") }
+  claim has_mark(result) == marked_flow.is_estimate
 
   with_mark(marked_flow.value.text().with_commas(), marked_flow.is_estimate)
 }
 
 // In whole cubic metres.
 pub fn volume(marked_volume: Marked<Microlitres>) -> Text {
-  claim if marked_volume.is_estimate { result.ends_with(" e") }
+  claim has_mark(result) == marked_volume.is_estimate
 
   cubic_metres = marked_volume.value.div_round(1_000_000_000, :half_up) else panic("it's smaller")
   with_mark(cubic_metres.text().with_commas(), marked_volume.is_estimate)
 }
 
 pub fn flow_change(older: Marked<Flow>, newer: Marked<Flow>) -> Text {
-  claim if older.is_estimate or newer.is_estimate { result.ends_with(" e") }
+  claim has_mark(result) == (older.is_estimate or newer.is_estimate)
 
   with_mark(
     percent_change(older.value.units, newer.value.units),
@@ -32,7 +34,7 @@ pub fn flow_change(older: Marked<Flow>, newer: Marked<Flow>) -> Text {
 }
 
 pub fn volume_change(older: Marked<Microlitres>, newer: Marked<Microlitres>) -> Text {
-  claim if older.is_estimate or newer.is_estimate { result.ends_with(" e") }
+  claim has_mark(result) == (older.is_estimate or newer.is_estimate)
 
   with_mark(percent_change(older.value, newer.value), older.is_estimate or newer.is_estimate)
 }

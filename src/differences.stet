@@ -33,6 +33,9 @@ fn size_of(converted: Conversion, measure: Measure) -> (F64, F64) {
 
 // Largest first. Of equal differences in one stretch, the earliest is kept.
 pub fn largest(tables: [Table], record: [Conversion], measure: Measure) -> List<Difference> {
+  // So each keeps its flows and its marks.
+  claim every difference in result { record.has(difference.converted) }
+
   var worst = Map<(Size, Stretch), Conversion>()
   for converted in record {
     if converted.new_flow.value == converted.old_flow.value { continue }

@@ -8,6 +8,8 @@ import ./units { Flow }
 pub const header = "time,height,table,shift,old_flow,old_basis,new_flow,new_basis\n"
 
 pub fn line(tables: [Table], converted: Conversion) -> Text {
+  claim result.ends_with(",{flow_cells(converted.old_flow)},{flow_cells(converted.new_flow)}\n")
+
   reading = converted.reading
   from = tables[converted.table_index].from
   flows = "{flow_cells(converted.old_flow)},{flow_cells(converted.new_flow)}"
@@ -15,7 +17,7 @@ pub fn line(tables: [Table], converted: Conversion) -> Text {
 }
 
 fn flow_cells(flow: Marked<Flow>) -> Text {
-  claim if flow.is_estimate { result.ends_with(",estimate") }
+  claim result.ends_with(",estimate") == flow.is_estimate
 
   if flow.is_estimate { "{flow.value},estimate" } else { "{flow.value},table" }
 }

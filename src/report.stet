@@ -1,7 +1,7 @@
 // The report that compares the two methods.
 import time
 import unicode
-import ./cells
+import ./cells { has_mark }
 import ./conversion { Conversion }
 import ./differences { Difference, Stretch }
 import ./listing
@@ -43,35 +43,70 @@ fn heading(record: [Conversion]) -> Text {
 }
 
 fn peaks(years: [Year]) -> Text {
-  var rows: List<List<Text>> = [
+  section(
+    "Flood peaks, in m3/s: the highest flow of each water year (October to September)",
     ["Rank", "Was", "Move", "Year", "Old date", "Old peak  ", "New date", "New peak  ", "Change  "],
-  ]
-  for Ranked { year, old_rank, new_rank } in ranking.rank_years(years) {
-    (older, newer) = (year.period.older.peak, year.period.newer.peak)
-    rows.push([
-      "{new_rank}",
-      "{old_rank}",
-      cells.movement(old_rank, new_rank),
-      "{year.number}",
-      "{time.date(older.time)}",
-      cells.flow(older.flow),
-      "{time.date(newer.time)}",
-      cells.flow(newer.flow),
-      cells.flow_change(older.flow, newer.flow),
-    ])
-  }
+    peak_rows(years),
+  )
+}
 
-  section("Flood peaks, in m3/s: the highest flow of each water year (October to September)", rows)
+// Each method's figure has its own mark, and the change between them has one if either does.
+spec fn has_marks(old_cell: Str, new_cell: Str, change: Str, older: Bool, newer: Bool) -> Bool {
+  has_mark(old_cell) == older
+    and has_mark(new_cell) == newer
+    and has_mark(change) == (older or newer)
+}
+
+spec fn shows_peaks(row: [Text], ranked: Ranked) -> Bool {
+  (older, newer) = (ranked.year.period.older.peak, ranked.year.period.newer.peak)
+  row is [rank, was, _, year, old_date, old_peak, new_date, new_peak, change]
+    and rank == "{ranked.new_rank}"
+    and was == "{ranked.old_rank}"
+    and year == "{ranked.year.number}"
+    and old_date == time.date(older.time).text()
+    and new_date == time.date(newer.time).text()
+    and has_marks(old_peak, new_peak, change, older.flow.is_estimate, newer.flow.is_estimate)
+}
+
+fn peak_rows(years: [Year]) -> List<List<Text>> {
+  claim result.size == years.size
+  claim every at, ranked in ranking.rank_years(years) { shows_peaks(result[at], ranked) }
+
+  ranking.rank_years(years).map(peak_row)
+}
+
+fn peak_row(ranked: Ranked) -> List<Text> {
+  claim shows_peaks(result, ranked)
+
+  (older, newer) = (ranked.year.period.older.peak, ranked.year.period.newer.peak)
+  [
+    "{ranked.new_rank}",
+    "{ranked.old_rank}",
+    cells.movement(ranked.old_rank, ranked.new_rank),
+    "{ranked.year.number}",
+    "{time.date(older.time)}",
+    cells.flow(older.flow),
+    "{time.date(newer.time)}",
+    cells.flow(newer.flow),
+    cells.flow_change(older.flow, newer.flow),
+  ]
 }
 
 fn volumes(years: [Year], whole: Period) -> Text {
-  var rows: List<List<Text>> = [["Year", "Days", "Old volume  ", "New volume  ", "Change  "]]
-  for year in years { rows.push(volume_row("{year.number}", year.period)) }
-  rows.push(volume_row("All", whole))
-  section("Volumes, in m3, over the days that the readings cover", rows)
+  section(
+    "Volumes, in m3, over the days that the readings cover",
+    ["Year", "Days", "Old volume  ", "New volume  ", "Change  "],
+    years.map(year => volume_row("{year.number}", year.period)) + [volume_row("All", whole)],
+  )
 }
 
 fn volume_row(label: Str, period: Period) -> List<Text> {
+  claim result is [_, _, old_volume, new_volume, change]
+    and has_marks(
+      old_volume, new_volume, change, period.older.volume.is_estimate,
+      period.newer.volume.is_estimate,
+    )
+
   (older, newer) = (period.older.volume, period.newer.volume)
   days = (period.covered.float_seconds() / 86_400.0).to_fixed(1)
   [label, days, cells.volume(older), cells.volume(newer), cells.volume_change(older, newer)]
@@ -81,23 +116,29 @@ fn largest_differences(measure: Str, tables: [Table], found: [Difference]) -> Te
   title = "Largest differences {measure}: the worst reading in each stretch of a table"
   if found.is_empty() { return "{title}\nThe methods agree on every reading.\n" }
 
-  var rows: List<List<Text>> = [
+  section(
+    title,
     ["Table", "Stretch", "Time", "Height", "Shift", "Old flow  ", "New flow  ", "Change  "],
-  ]
-  for Difference { stretch, converted } in found {
-    rows.push([
-      "{tables[converted.table_index].from}",
-      stretch_text(stretch),
-      listing.time_text(converted.reading.time),
-      "{converted.reading.height}",
-      "{converted.shift}",
-      cells.flow(converted.old_flow),
-      cells.flow(converted.new_flow),
-      cells.flow_change(converted.old_flow, converted.new_flow),
-    ])
-  }
+    found.map(difference => difference_row(tables, difference.stretch, difference.converted)),
+  )
+}
 
-  section(title, rows)
+fn difference_row(tables: [Table], stretch: Stretch, converted: Conversion) -> List<Text> {
+  claim result is [_, _, _, _, _, old_flow, new_flow, change]
+    and has_marks(
+      old_flow, new_flow, change, converted.old_flow.is_estimate, converted.new_flow.is_estimate,
+    )
+
+  [
+    "{tables[converted.table_index].from}",
+    stretch_text(stretch),
+    listing.time_text(converted.reading.time),
+    "{converted.reading.height}",
+    "{converted.shift}",
+    cells.flow(converted.old_flow),
+    cells.flow(converted.new_flow),
+    cells.flow_change(converted.old_flow, converted.new_flow),
+  ]
 }
 
 fn stretch_text(stretch: Stretch) -> Text {
@@ -108,9 +149,8 @@ fn stretch_text(stretch: Stretch) -> Text {
   }
 }
 
-// The first row names the columns.
-fn section(title: Str, rows: [List<Text>]) -> Text {
-  grid = unicode.format_table(rows, List.filled(rows[0].size, unicode.Align.right))
+fn section(title: Str, columns: List<Text>, rows: [List<Text>]) -> Text {
+  grid = unicode.format_table([columns] + rows, List.filled(columns.size, unicode.Align.right))
   var lines = "{title}\n"
   for line in grid.lines() { lines.add("{line.trim_end()}\n") }
   lines
