@@ -7,7 +7,7 @@ fn reading_at(text: Str, height: Height) -> Reading { Reading { time: moment(tex
 fn shifted_by(shift: Shift) -> Schedule {
   var schedule = Schedule()
   begins = date("2000-01-01").start_of_day()
-  expect schedule.add(Correction { begins, complete: begins, shift })
+  schedule.add(Correction { begins, complete: begins, shift })
   schedule
 }
 

@@ -26,13 +26,25 @@ pub type Schedule { pub readonly corrections: List<Correction> }
 
 pub fn Schedule.new() -> Schedule { Schedule { corrections: [] } }
 
-// Returns false if the correction begins before the last one is complete.
-pub fn Schedule.add(edit self, correction: Correction) -> Bool {
-  claim @corrections == if result { old @corrections + [correction] } else { old @corrections }
+pub table Clash | message: LogLine {
+  overlap       | "the correction begins before the last is complete"
+  both_at_once  | "the correction and the last both take effect at once, on the same day"
+}
 
-  if @corrections.last() is some(last) and correction.begins < last.complete { return false }
+pub fn Schedule.add(edit self, correction: Correction) {
+  claim succeeds == (old @corrections).all(
+    earlier => earlier.complete <= correction.begins and earlier.begins < correction.complete
+  )
+  claim @corrections == if succeeds { old @corrections + [correction] } else { old @corrections }
+
+  if @corrections.last() is some(last) {
+    if correction.begins < last.complete { fail Clash.overlap }
+
+    // The last one would then never apply to any reading.
+    if correction.complete == last.begins { fail Clash.both_at_once }
+  }
+
   @corrections.push(correction)
-  true
 }
 
 // The shift at a time, for the table that came into force at `table_start`. Corrections that began

@@ -3,7 +3,7 @@ fn day(number: Int) -> Moment { Moment.epoch() + 24h * number }
 fn schedule_of(entries: [(Int, Int, Shift)]) -> Schedule {
   var schedule = Schedule()
   for (begins, complete, shift) in entries {
-    expect schedule.add(Correction { begins: day(begins), complete: day(complete), shift })
+    schedule.add(Correction { begins: day(begins), complete: day(complete), shift })
   }
 
   schedule
@@ -36,7 +36,7 @@ test "a new table starts with no correction, even if one was still phasing in" {
 
 test "corrections may meet, but not overlap" {
   var schedule = schedule_of([(10, 20, 0.1), (20, 30, 0.2)])
-  expect not schedule.add(Correction { begins: day(29), complete: day(40), shift: 0 })
+  expect schedule.add(Correction { begins: day(29), complete: day(40), shift: 0 }) fails :overlap
 }
 
 test "the widest correction can take thousands of years" {

@@ -62,8 +62,8 @@ pub fn parse_corrections(text: Str) -> Schedule {
       fail BadFile { message: "line {line}: the correction is complete before it begins" }
     }
 
-    if not schedule.add(Correction { begins, complete, shift: entry.shift }) {
-      fail BadFile { message: "line {line}: the correction begins before the last is complete" }
+    schedule.add(Correction { begins, complete, shift: entry.shift }) catch clash {
+      fail BadFile { message: "line {line}: {clash.message}" }
     }
   })
 

@@ -79,3 +79,10 @@ test "corrections that run backward or overlap are refused" {
   expect refusal(() => parse_corrections("{first}2000-01-31,2000-03-01,0"))
     == "line 3: the correction begins before the last is complete"
 }
+
+test "two corrections can't both take effect at once on one day" {
+  first = "begins,complete,shift\n2000-06-01,2000-06-01,0.1\n"
+  expect refusal(() => parse_corrections("{first}2000-06-01,2000-06-01,0.3"))
+    == "line 3: the correction and the last both take effect at once, on the same day"
+  expect refusal(() => parse_corrections("{first}2000-06-01,2000-06-02,0.3")) == "accepted"
+}
