@@ -5,6 +5,9 @@ SPEC.md is a brief, so these were decided here. The district should confirm them
 
 - **Does a correction outlive its table?** Here it doesn't. A new table is taken to be measured on
   the riverbed as it then was, so it starts with no correction.
+- **May a correction take effect at once on the day that a gradual one is complete?** Here it may, as
+  when a flood clears a bar that had been building up. The gradual one reaches its whole shift at
+  midnight and is replaced just then, so that day's readings get the later one's, despite rule 5.
 - **Is a correction the same at every height?** Here it is. Some districts taper one toward flood
   heights.
 - **Which floods are ranked?** Here, the highest flow of each water year, October to September. A

@@ -10,6 +10,11 @@ fn Correction.phased_in(self, earlier: Shift, time: Moment) -> Shift {
   require @begins <= time
   claim if time >= @complete { result == @shift } else if time == @begins { result == earlier }
   claim min(earlier, @shift) <= result <= max(earlier, @shift)
+  claim if time < @complete {
+    length = @complete.micros() - @begins.micros()
+    due = (@shift.units - earlier.units) * (time.micros() - @begins.micros())
+    -length <= 2 * ((result.units - earlier.units) * length - due) <= length
+  }
 
   if time >= @complete { return @shift }
 
@@ -54,7 +59,15 @@ pub fn Schedule.shift_at(self, table_start: Moment, time: Moment) -> Shift {
   claim if not @corrections.any(other => table_start <= other.begins <= time) { result == 0 }
   claim every at, latest in @corrections {
     if table_start <= latest.begins and @is_latest(at, time) {
-      result == latest.phased_in(@shift_before(at, table_start), time)
+      before = @corrections[..at].last_where(other => table_start <= other.begins)
+      result == latest.phased_in(before?.shift else 0, time)
+    }
+  }
+
+  // A correction is whole when it's complete, unless a later one takes effect at that very moment.
+  claim every at, done in @corrections {
+    if table_start <= done.begins and time == done.complete {
+      result == done.shift or @corrections[at + 1..].any(later => later.complete == time)
     }
   }
 

@@ -28,6 +28,12 @@ test "a correction whose dates are the same takes effect at once" {
   expect schedule.shift_at(day(0), day(10)) == 0.1
 }
 
+test "a correction that takes effect at once replaces one that is complete just then" {
+  schedule = schedule_of([(10, 20, 0.1), (20, 20, -0.3)])
+  expect schedule.shift_at(day(0), day(20) - 1us) == 0.1
+  expect schedule.shift_at(day(0), day(20)) == -0.3
+}
+
 test "a new table starts with no correction, even if one was still phasing in" {
   schedule = schedule_of([(10, 20, 0.1), (30, 34, 0.4)])
   shifts = [15, 25, 31].map(number => schedule.shift_at(day(15), day(number)))
