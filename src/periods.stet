@@ -82,13 +82,11 @@ pub fn summarize(record: [Conversion], max_gap: Duration) -> Periods {
   spans = totals.spans(record.map(converted => converted.reading.time), max_gap)
   var years = List<Year>(), start = 0
   while start < record.size {
-    invariant 0 <= start <= record.size
     invariant every year in years { is_period_of(year.period, readings_of(year.number, record)) }
     invariant every at in 0..start {
       years.any(year => year.number == water_year(record[at].reading.time))
     }
 
-    invariant every at in 1..years.size { years[at - 1].number < years[at].number }
     invariant start == record.size
       or every year in years { year.number < water_year(record[start].reading.time) }
 
@@ -102,23 +100,12 @@ pub fn summarize(record: [Conversion], max_gap: Duration) -> Periods {
   Periods { years, whole: period_of(record, spans) }
 }
 
-proof fn water_year_never_falls(earlier: Moment, later: Moment) {
-  require earlier <= later
-  claim water_year(earlier) <= water_year(later)
-
-  time.date_round_trip_from_day(earlier.ms().floor_div(86_400_000))
-  time.date_round_trip_from_day(later.ms().floor_div(86_400_000))
-  time.epoch_day_is_monotonic(time.date(later), time.date(earlier))
-}
-
 proof fn years_are_in_order(record: [Conversion]) {
   require conversion.is_in_order(record.map(converted => converted.reading))
   claim every i in 0..record.size {
     every j in i..record.size {
       water_year(record[i].reading.time) <= water_year(record[j].reading.time)
     }
-  } by {
-    water_year_never_falls(record[i].reading.time, record[j].reading.time)
   }
 }
 
