@@ -37,3 +37,24 @@ END
 
 grep -Eq "^ All +10958.0 +$old_volume $old_mark +$new_volume $new_mark " report
 grep -Eq "^ +1 +1 .* $old_peak e .* $new_peak e " report
+
+# The counts of estimates, and each water year's marks, are also the listing's.
+old_estimates=$(grep -c ',estimate,' convert.out)
+new_estimates=$(grep -c ',estimate$' convert.out)
+grep -qx "Beyond the table: $old_estimates by the old method $new_estimates by the new" report
+
+awk -F, '
+  NR > 1 {
+    year = substr($1, 1, 4) + (substr($1, 6, 2) + 0 >= 10)
+    if ($6 == "estimate") older[year] = either[year] = " e"
+    if ($8 == "estimate") newer[year] = either[year] = " e"
+  }
+  END {
+    for (year = 1996; year <= 2025; year++)
+      print "^" year " +[0-9.]+ +[0-9]+" older[year] " +[0-9]+" newer[year] " +[^ ]+%" either[year] "$"
+  }
+' convert.out > patterns
+test "$(grep -Ecf patterns report)" -eq 30
+
+# Without --top, each of the two lists has five differences.
+test "$(grep -c ':00Z' report)" -eq 10

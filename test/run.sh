@@ -17,3 +17,13 @@ code=0
 "$PROGRAM" convert ratings.csv missing.csv 2> err || code=$?
 test "$code" = 2
 grep -q 'no such file or folder' err
+
+# Output that's lost to a full disk mustn't pass for success.
+if [ -c /dev/full ]; then
+  for command in convert compare; do
+    code=0
+    "$PROGRAM" $command ratings.csv readings.csv > /dev/full 2> err || code=$?
+    test "$code" = 3
+    grep -q 'the output is incomplete' err
+  done
+fi
