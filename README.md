@@ -42,25 +42,60 @@ They're CSV with a header. Heights and shifts are in metres and flows in m3/s, t
 | Readings | `time,height` | In order of time, as in `2001-02-05T18:00:00Z`. Give `-` to read standard input. |
 
 ## What's proved
-These hold for every table and reading, whenever the program gives an answer.
+These hold for all tables, corrections and readings. The proofs don't rule out a panic.
 
-- Without a correction, the new method gives a listed height exactly its listed flow.
-- With the same table and at the same time, it never gives higher water less flow, whatever the
+**The new method**
+- Without a correction, a listed height gets exactly its listed flow.
+- With the same table and at the same time, higher water never gets less flow, whatever the
   corrections are, and beyond the table too.
-- A reading beyond its table is an estimate by both methods. So is a volume that includes one, a
-  peak that one reached, and a change to or from any of those. Each is written with its mark.
-  Dividing the readings into years, and putting each figure in its column, are only tested.
-- There's no shift until a correction begins. It then stays between where it set out from and its
-  full value, and has that value once it's complete. That it sets out from the last correction's
-  value, and moves at a steady rate, is only tested.
-- A bigger flood gets a better rank number than a smaller one. The rows' order is only tested.
+- There's no shift until one of the table's corrections begins. It then moves steadily from that
+  table's last shift, or from zero, to the nearest millimetre, and never overshoots. It's whole from
+  when it's complete until the next correction begins, for as long as its table is in force.
+
+**Estimates**
+- An old flow is an estimate just when its height is beyond the table. A new flow is one just when
+  its height is beyond the table either as read or as corrected.
+- For each method, a volume is an estimate just when one of its readings is, and a peak just when a
+  reading that reached it is.
+- In each line of `convert` and each row of `compare`, the old and the new figure have their own
+  method's mark, and a change has one just when either of them does.
+
+**Years and ranks**
+- Each water year that has a reading is summed up once. Its peaks and its marks come from all of its
+  own readings and no others. A peak is the year's greatest flow, on a date when it was reached.
+- By either method, one year ranks above another just when its peak is bigger. The rows of peaks
+  have every year once, in order of new rank, each with its own two ranks and two dates.
+
+**Refusals**
+- Once its lines have been read, a table is refused just when its heights don't rise, its flow falls,
+  fewer than two rows flow, or it has flow at or below 0 m and no dry row. A correction whose dates are
+  in order is refused just when it begins before an earlier one is complete, or both take effect at
+  once on the same day.
+- The new method refuses a height only if, as corrected, it's above the table, and the highest
+  segment has passed 100,000,000 m3/s there. The segment's formula is only tested.
+
+## What's checked at run time
+Nothing is proved of the C code. Its answers are checked on every call, and a wrong one stops the
+program before it prints anything. Given that those checks pass, it's proved that:
+
+- Each reading is converted once, by both methods with the newest table that had begun by its date.
+- The old method gives a listed height exactly its listed flow. Any other height gets no less than
+  the rows below it, and no more than the rows above.
+- A record that has been read is refused only for a reading that's older than every table, one that
+  the new method refuses, or one above its table to which the C module gave over 100,000,000 m3/s.
 
 ## What's only tested
-- All of the C module: its choice of table, and its flows. Its answers are checked at run time to be
-  one for each reading, and in range.
-- That the new flows between and beyond the rows are the logarithmic formula's, to the nearest litre
-  a second, and that the volumes are the trapezoid rule's. Both are compared with plain versions, on
-  generated inputs.
-- Reading the files, finding the largest differences, and making up records.
+These are compared with plain versions, on generated inputs:
+- That between and beyond the rows, the old flows are on the straight line and the new ones follow
+  the logarithmic formula, to the nearest litre a second. So it's only tested that the old flow
+  never falls between two neighbouring rows, or beyond the table.
+- That the volumes are the trapezoid rule's, and that the years' add up to the whole.
+- The whole report, which covers what the proofs of its rows leave out: the counts in its heading,
+  the digits of flows, volumes and changes, the Move column, that a peak's date is the first on which
+  it was reached, which rows of volumes and differences are listed, and laying the rows out as text.
+
+Parsing the files, the command line, passing the results to the output, and making up records are
+tested on examples and some generated inputs. A script runs a million readings through the built
+program, and checks the report's totals and its volumes' marks against the listing.
 
 NOTES.md has the open questions and the smaller rules.
