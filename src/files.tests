@@ -86,3 +86,15 @@ test "two corrections can't both take effect at once on one day" {
     == "line 3: the correction and the last both take effect at once, on the same day"
   expect refusal(() => parse_corrections("{first}2000-06-01,2000-06-02,0.3")) == "accepted"
 }
+
+test "two ditto marks don't hide the lines between them" {
+  text = """
+    time,height,note
+    2000-06-01T00:00:00Z,1,read by hand
+    2000-06-02T00:00:00Z,2,"
+    2000-06-03T00:00:00Z,9,"
+    2000-06-04T00:00:00Z,1,
+    """
+  expect refusal(() => parse_readings(text))
+    == "line 3: a quote isn't closed on its line, and takes in another line of data"
+}
