@@ -98,3 +98,82 @@ test "two ditto marks don't hide the lines between them" {
   expect refusal(() => parse_readings(text))
     == "line 3: a quote isn't closed on its line, and takes in another line of data"
 }
+
+type NoteColumn = Int where 0 <= it <= 2
+
+table Scrap | letters: Str {
+  quote     | "\""
+  comma     | ","
+  space     | " "
+  word      | "silt"
+  day       | "2000-01-01"
+}
+
+// Adds a column to a file, with the first note as its heading.
+fn with_notes(plain: Str, column: NoteColumn, notes: [Text]) -> Text {
+  var text = ""
+  for at, line in plain.lines() {
+    var cells = line.split(',').map(cell => "{cell}")
+    cells.insert(column, notes[at])
+    text.add("{cells.join(",")}\n")
+  }
+
+  text
+}
+
+const three_rows = "from,height,flow\n2000-01-01,1,5\n2000-01-01,2,6\n2000-01-01,3,7"
+
+const three_corrections = """
+  begins,complete,shift
+  2000-01-01,2000-01-02,1
+  2000-02-01,2000-02-02,2
+  2000-03-01,2000-03-02,3
+  """
+
+const three_readings = """
+  height, time
+  1, 2000-01-01T00:00:00Z
+  2, 2000-01-02T00:00:00+02:00
+  3, 2000-01-03T00:00Z
+  """
+
+fn is_same_or_refused<T: Equal>(plain: Str, noted: Str, parse: fn(Str) -> T fails BadFile) -> Bool {
+  found = parse(noted) catch _ { return true }
+  found == parse(plain)
+}
+
+test "whatever is typed in the notes, a file is read whole or refused" (
+  column: NoteColumn,
+  typed: [List<Scrap>; 4],
+) {
+  var notes = typed.map(scraps => scraps.map(scrap => scrap.letters).join(""))
+
+  // Quotes that pair up across lines would seldom be drawn.
+  if each(none, (0, 1), (0, 3), (1, 2), (1, 3), (2, 3)) is some((opens, closes)) {
+    notes[opens].insert(0, "\"")
+    notes[closes].add("\"")
+  }
+
+  expect is_same_or_refused(three_rows, with_notes(three_rows, column, notes), parse_tables)
+  expect is_same_or_refused(
+    three_corrections,
+    with_notes(three_corrections, column, notes),
+    parse_corrections,
+  )
+  expect is_same_or_refused(
+    three_readings,
+    with_notes(three_readings, column, notes),
+    parse_readings,
+  )
+}
+
+test "a note in quotes may have commas, quotes, dates and several lines" {
+  note = each(
+    "silt, 2000-01-01, gravel",
+    "a 6\"\" pipe",
+    "silt, sand,\nand gravel, on 2000-01-01",
+    "surveyed\n2000-01-01",
+  )
+  text = with_notes(three_readings, each(0, 1, 2), List.filled(4, "\"{note}\""))
+  expect parse_readings(text) == parse_readings(three_readings)
+}
