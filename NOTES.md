@@ -47,3 +47,6 @@ SPEC.md is a brief, so these were decided here. The district should confirm them
   the C module can't overflow. A number with more than three places is refused, and not rounded.
 - Nothing is skipped. A line that can't be read, a reading older than every table, or one whose flow
   would be over that limit stops the command before it prints anything.
+- Other columns are ignored, and a quoted note may have several lines. But then it's refused if it has
+  two or more commas, and a date at the start of a line or after a comma. Two ditto marks (`"`) make
+  such a note out of the data between them.

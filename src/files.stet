@@ -16,10 +16,32 @@ ReadingLine is csv.Csv
 RatingLine is csv.Csv
 CorrectionLine is csv.Csv
 
+const cell_ends = ascii_set(",\n")
+
+// This goes by shape, since csv reads more forms of a time than `time.parse` does.
+fn begins_like_a_date(text: Str) -> Bool {
+  text.split('-').list() is [year, month, _, ..]
+    and [year, month].all(part => part.to_int() is not none)
+}
+
+// Two stray quotes, such as ditto marks, make one valid cell of all that's between them. Unlike a
+// note of several lines, it has the commas of two or more other columns, one of which is a date.
+fn refuse_hidden_lines(row: [Text], line: Size) {
+  for cell in row {
+    if not cell.has('\n') or cell.count(",") < 2 { continue }
+    if cell.split_in(cell_ends).any(piece => begins_like_a_date(piece.trim())) {
+      fail BadFile {
+        message: "line {line}: a quote isn't closed on its line, and takes in another line of data",
+      }
+    }
+  }
+}
+
 // Calls `handle` with each record and the number of its line.
 fn each_record<T: csv.Csv + Owned>(text: Str, handle: fn(T, Size) fails BadFile) {
   {
     var reader = csv.named_reader(text, ',')
+    refuse_hidden_lines(reader.names, reader.line)
     reader.rename_columns(name => name.trim().lower_ascii())
 
     // Without this test, an empty file or a lone line of data would pass for a file of no records.
@@ -28,6 +50,7 @@ fn each_record<T: csv.Csv + Owned>(text: Str, handle: fn(T, Size) fails BadFile)
     }
 
     while reader.next() {
+      refuse_hidden_lines(reader.row, reader.line)
       handle(reader.decode<T>(csv.RecordOptions { trim_cells: true }), reader.line)
     }
   } catch e {

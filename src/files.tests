@@ -99,6 +99,11 @@ test "two ditto marks don't hide the lines between them" {
     == "line 3: a quote isn't closed on its line, and takes in another line of data"
 }
 
+test "a stray quote in the header doesn't hide the data" {
+  expect refusal(() => parse_readings("height,time,,\"\n1,2000-01-01T00:00:00Z,\",,\n"))
+    == "line 1: a quote isn't closed on its line, and takes in another line of data"
+}
+
 type NoteColumn = Int where 0 <= it <= 2
 
 table Scrap | letters: Str {
@@ -133,7 +138,7 @@ const three_corrections = """
 const three_readings = """
   height, time
   1, 2000-01-01T00:00:00Z
-  2, 2000-01-02T00:00:00+02:00
+  2, +002000-01-02T00:00:00Z
   3, 2000-01-03T00:00Z
   """
 
