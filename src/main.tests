@@ -212,3 +212,11 @@ test "a record with no readings can be converted, but not compared" with scenari
       == refusal(1, "there are no readings to compare")
   })
 }
+
+test "a correction that is older than every table is refused" with scenarios {
+  with_tool(() => {
+    write_file("shifts", "begins,complete,shift\n1991-01-01,2001-01-11,0.5")
+    expect run_command("convert ratings readings --corrections shifts")
+      == refusal(1, "shifts: line 2: the correction begins before every table")
+  })
+}
