@@ -220,3 +220,45 @@ test "a correction that is older than every table is refused" with scenarios {
       == refusal(1, "shifts: line 2: the correction begins before every table")
   })
 }
+
+type Day = Int where 1 <= it <= 9
+
+// There's a reading each midnight, and each correction has a shift of its own.
+test "a correction is whole on its last day, unless it's superseded or the file is refused" (
+  table_days: (Day, Day),
+  drawn_days: [Day; 4],
+) with scenarios {
+  starts = Set.of([table_days.0, table_days.1])
+  first_start = min(table_days.0, table_days.1)
+  days = drawn_days.sorted()
+  entries = [(days[0], days[1], "0.100"), (days[2], days[3], "0.200")]
+
+  var rows = "from,height,flow\n", changes = "begins,complete,shift\n", input = "time,height\n"
+  for day in starts { rows.add("2000-01-0{day},1,10\n2000-01-0{day},4,160\n") }
+  for (begins, complete, shift) in entries {
+    changes.add("2000-01-0{begins},2000-01-0{complete},{shift}\n")
+  }
+
+  for day in first_start..=9 { input.add("2000-01-0{day}T00:00:00Z,2\n") }
+
+  with_tool(() => {
+    write_file("ratings", rows)
+    write_file("shifts", changes)
+    outcome = run_command("convert ratings - --corrections shifts", input)
+    if outcome.exit_code != 0 {
+      expect outcome.exit_code == 1 and (days[0] < first_start or days[0] == days[3])
+      return
+    }
+
+    lines = outcome.stdout.lines()[1..]
+    for at, (begins, complete, shift) in entries {
+      has_table = starts.any(start => start <= begins)
+      is_superseded = (has_table and starts.any(start => begins < start <= complete))
+        or (at == 0 and complete == days[3])
+      expect is_superseded
+        or lines.any(
+          line => line.starts_with("2000-01-0{complete}") and line.split(',').get(3) == shift
+        )
+    }
+  })
+}
