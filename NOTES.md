@@ -34,7 +34,8 @@ SPEC.md is a brief, so these were decided here. The district should confirm them
 - The old method ignores corrections.
 - A correction belongs to the table in force on the day that it begins. Corrections can't overlap,
   one whose two dates are equal takes effect at once, and a phased shift is rounded to a millimetre.
-  Two that take effect at once on the same day are refused.
+  Two that take effect at once on the same day are refused, and so is one that begins before every
+  table.
 - Each reading stands for the time halfway to its neighbours, and all of that counts in its own water
   year. A gap longer than `--max-gap`, 48 hours by default, adds no volume and no days.
 - A water year is named for the year in which it ends. One with any reading is ranked, however few

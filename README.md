@@ -68,9 +68,10 @@ These hold for all tables, corrections and readings. The proofs don't rule out a
 
 **Refusals**
 - Once its lines have been read, a table is refused just when its heights don't rise, its flow falls,
-  fewer than two rows flow, or it has flow at or below 0 m and no dry row. A correction whose dates are
-  in order is refused just when it begins before an earlier one is complete, or both take effect at
-  once on the same day.
+  fewer than two rows flow, or it has flow at or below 0 m and no dry row.
+- Each correction that's accepted has a table in force when it begins. If it has one, and its dates
+  are in order, it's refused just when it begins before an earlier one is complete, or both take
+  effect at once on the same day. That those first two checks refuse nothing else is only tested.
 - The new method refuses a height only if, as corrected, it's above the table, and the highest
   segment has passed 100,000,000 m3/s there. The segment's formula is only tested.
 

@@ -76,13 +76,24 @@ pub fn parse_tables(text: Str) -> List<Table> {
   })
 }
 
-pub fn parse_corrections(text: Str) -> Schedule {
+pub fn parse_corrections(text: Str, tables: [Table]) -> Schedule {
+  // Each correction has a table to apply to.
+  claim if succeeds {
+    every correction in result.corrections {
+      tables.any(table => table.from.start_of_day() <= correction.begins)
+    }
+  }
+
   var schedule = Schedule()
   each_record<CorrectionLine>(text, (entry, line) => {
     begins = entry.begins.start_of_day()
     complete = entry.complete.start_of_day()
     if complete < begins {
       fail BadFile { message: "line {line}: the correction is complete before it begins" }
+    }
+
+    if tables.all(table => entry.begins < table.from) {
+      fail BadFile { message: "line {line}: the correction begins before every table" }
     }
 
     schedule.add(Correction { begins, complete, shift: entry.shift }) catch clash {

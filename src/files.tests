@@ -7,6 +7,11 @@ fn refusal<T>(parse: fn() -> T fails BadFile) -> Text {
 
 fn readings_refusal(lines: Str) -> Text { refusal(() => parse_readings("time,height\n{lines}")) }
 
+fn schedule_of(text: Str) -> Schedule {
+  table = table_of([(1, 5), (2, 9)]) catch _ { panic("the table has no flaw") }
+  parse_corrections(text, [table])
+}
+
 test "lines that share a date are one table, wherever they are" {
   text = """
     Flow, From, Height, Note
@@ -67,24 +72,24 @@ test "a file needs its header" {
 }
 
 test "a correction's dates are the starts of those days" {
-  schedule = parse_corrections("begins,complete,shift\n2000-01-01,2000-01-11,-0.05\n")
+  schedule = schedule_of("begins,complete,shift\n2000-01-01,2000-01-11,-0.05\n")
   begins = date("2000-01-01").start_of_day()
   expect schedule.corrections == [Correction { begins, complete: begins + 240h, shift: -0.05 }]
 }
 
 test "corrections that run backward or overlap are refused" {
   first = "begins,complete,shift\n2000-01-01,2000-02-01,0.1\n"
-  expect refusal(() => parse_corrections("{first}2000-03-02,2000-03-01,0"))
+  expect refusal(() => schedule_of("{first}2000-03-02,2000-03-01,0"))
     == "line 3: the correction is complete before it begins"
-  expect refusal(() => parse_corrections("{first}2000-01-31,2000-03-01,0"))
+  expect refusal(() => schedule_of("{first}2000-01-31,2000-03-01,0"))
     == "line 3: the correction begins before the last is complete"
 }
 
 test "two corrections can't both take effect at once on one day" {
   first = "begins,complete,shift\n2000-06-01,2000-06-01,0.1\n"
-  expect refusal(() => parse_corrections("{first}2000-06-01,2000-06-01,0.3"))
+  expect refusal(() => schedule_of("{first}2000-06-01,2000-06-01,0.3"))
     == "line 3: the correction and the last both take effect at once, on the same day"
-  expect refusal(() => parse_corrections("{first}2000-06-01,2000-06-02,0.3")) == "accepted"
+  expect refusal(() => schedule_of("{first}2000-06-01,2000-06-02,0.3")) == "accepted"
 }
 
 test "two ditto marks don't hide the lines between them" {
@@ -163,7 +168,7 @@ test "whatever is typed in the notes, a file is read whole or refused" (
   expect is_same_or_refused(
     three_corrections,
     with_notes(three_corrections, column, notes),
-    parse_corrections,
+    schedule_of,
   )
   expect is_same_or_refused(
     three_readings,

@@ -57,7 +57,7 @@ fn load<T: Owned>(file: cli.File?, parse: fn(Str) -> T fails files.BadFile) -> T
 fn recalculate(inputs: Inputs) -> (List<Table>, List<Conversion>) {
   tables = load(inputs.ratings, files.parse_tables)
   schedule = if inputs.corrections is some(file) {
-    load(file, files.parse_corrections)
+    load(file, text => files.parse_corrections(text, tables))
   } else {
     Schedule()
   }
