@@ -40,6 +40,17 @@ test "a reading's time may have any offset" {
     == ["2000-01-01T00:00:00.000Z -0.250"]
 }
 
+test "every reading that is written is read back" (steps: List<(u32, Height)>) {
+  var now = date("1969-12-31").start_of_day(), readings = List<Reading>(), text = "time,height\n"
+  for (wait, height) in steps {
+    now += 1ms * (Int(wait) + 1)
+    readings.push(Reading { time: now, height })
+    text.add("{now},{height}\n")
+  }
+
+  expect parse_readings(text) == readings
+}
+
 test "readings are in order of time, with no two at once" {
   second = each("2000-01-02T00:00:00Z", "2000-01-01T00:00:00Z")
   expect readings_refusal("2000-01-02T00:00:00Z,1\n{second},1")

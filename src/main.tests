@@ -195,6 +195,13 @@ test "--max-gap says how long a gap the volumes bridge" with scenarios {
   })
 }
 
+test "by default, the volumes bridge a gap of 48 hours and no more" with scenarios {
+  input = "time,height\n2000-06-01T00:00:00Z,2\n2000-06-03T00:00:00Z,2\n2000-06-05T00:00:01Z,2"
+  with_tool(() => {
+    expect run_command("compare ratings -", input).stdout.contains(" All   2.0  ")
+  })
+}
+
 test "--top limits the differences, and there may be none" with scenarios {
   with_tool(() => {
     expect run_command("compare ratings - --top 1", input: floods).stdout.count(":00Z") == 2
