@@ -66,6 +66,11 @@ These hold for all tables, corrections and readings. The proofs don't rule out a
 - By either method, one year ranks above another just when its peak is bigger. The rows of peaks
   have every year once, in order of new rank, each with its own two ranks and two dates.
 
+**Volumes and differences**
+- The time that a reading stands for is half of the gap on either side, to a microsecond, leaving out
+  a gap that's longer than `--max-gap`. Making volumes of those times is only tested.
+- No difference is found just when the two methods give every reading the same flow.
+
 **Refusals**
 - Once its lines have been read, a table is refused just when its heights don't rise, its flow falls,
   fewer than two rows flow, or it has flow at or below 0 m and no dry row.

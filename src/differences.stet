@@ -36,6 +36,9 @@ pub fn largest(tables: [Table], record: [Conversion], measure: Measure) -> List<
   // So each keeps its flows and its marks.
   claim every difference in result { record.has(difference.converted) }
 
+  // The report says that the methods agree on every reading if this is empty.
+  claim result.is_empty() == record.all(one => one.new_flow.value == one.old_flow.value)
+
   var worst = Map<(Size, Stretch), Conversion>()
   for converted in record {
     if converted.new_flow.value == converted.old_flow.value { continue }

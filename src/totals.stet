@@ -10,13 +10,30 @@ pub data Peak { time: Moment, flow: Marked<Flow> }
 // A litre a second for a microsecond is a microlitre, so volumes add up with no rounding.
 pub type Microlitres = i128
 
+// The microseconds that count between the reading at `at` and the one before.
+spec fn bridged_before(times: [Moment], at: Int, max_gap: Duration) -> Int {
+  if not (0 < at < times.size) { return 0 }
+  gap = times[at].micros() - times[at - 1].micros()
+  if gap <= max_gap.micros() { gap } else { 0 }
+}
+
 // Each reading stands for the time halfway to its neighbours, which adds up to the trapezoid rule.
 // An interval longer than `max_gap` is a hole in the record, and counts for nothing.
 pub fn spans(times: [Moment], max_gap: Duration) -> List<Duration> {
   claim result.size == times.size
+  claim every at, span in result {
+    around = bridged_before(times, at, max_gap) + bridged_before(times, at + 1, max_gap)
+    around - 2 <= 2 * span.micros() <= around + 2
+  }
 
   var lengths = List.filled(times.size, 0s)
   for at in 1..times.size {
+    invariant every i, span in lengths {
+      earlier = if i < at { bridged_before(times, i, max_gap) } else { 0 }
+      later = if i + 1 < at { bridged_before(times, i + 1, max_gap) } else { 0 }
+      span.micros() == earlier - earlier / 2 + later / 2
+    }
+
     interval = times[at] - times[at - 1]
     if interval > max_gap { continue }
     lengths[at - 1] += interval / 2
