@@ -4,14 +4,23 @@
 SPEC.md is a brief, so these were decided here. The district should confirm them.
 
 - **Does a correction outlive its table?** Here it doesn't. A new table is taken to be measured on
-  the riverbed as it then was, so it starts with no correction.
+  the riverbed as it then was, so it starts with no correction. One that's still phasing in is cut
+  short without a word, and never reaches its shift. It could be refused, or carried over.
+- **May a correction begin before every table?** Here it's refused, since it would never apply. So if
+  old tables are left out of the ratings, their corrections have to be left out too.
 - **May a correction take effect at once on the day that a gradual one is complete?** Here it may, as
   when a flood clears a bar that had been building up. The gradual one reaches its whole shift at
-  midnight and is replaced just then, so that day's readings get the later one's, despite rule 5.
+  midnight and is replaced just then, so that day's readings get the later one's.
 - **Is a correction the same at every height?** Here it is. Some districts taper one toward flood
   heights.
 - **Which floods are ranked?** Here, the highest flow of each water year, October to September. A
   year's second flood isn't ranked, and a flood that spans two years can be the peak of both.
+- **Is a peak an estimate if a lesser flow that year was above the table?** Here it isn't. So where a
+  taller table comes in during a year, its peak can be unmarked although its highest water was beyond
+  the table. Such peaks could be marked, and so could ranks.
+- **What if the lowest two rows that flow, or the highest two, list the same flow?** Here the new method
+  carries that flow on. So it's given in full a millimetre above the dry height, unmarked if the table
+  lists that height, and to every flood above the table. Such a table could be refused.
 - **When does a day begin?** Here, at midnight UTC, for tables, corrections and water years alike.
 
 ## Rules that must always hold
@@ -20,7 +29,8 @@ SPEC.md is a brief, so these were decided here. The district should confirm them
 3. Readings beyond the table are always marked as estimates, including in totals that use them.
 4. A reading is converted with the table that the older C module picks for its date.
 5. A correction does nothing before it begins, never overshoots as it phases in, and is whole on the
-   day that it's complete.
+   day that it's complete, unless a newer table, or a correction that takes effect at once, has taken
+   over by then.
 6. A bigger flood never ranks below a smaller one.
 
 ## Other rules

@@ -30,7 +30,8 @@ after each estimate. Its peaks begin like this:
        6    6          2018  2018-01-16   593.745    2018-01-16    584.978     -1.5%
 
 Each command has `--help`. The exit code is 1 for bad data, 2 for a wrong command line or a file
-that can't be read, and 3 if output was lost. A million readings take about a second and 110 MB.
+that can't be read, and 3 if output was lost, or 141 if it was to a closed pipe.
+A million readings take about a second and 110 MB.
 
 ## The files
 They're CSV with a header. Heights and shifts are in metres and flows in m3/s, to three places.
@@ -74,15 +75,16 @@ These hold for all tables, corrections and readings. The proofs don't rule out a
 **Refusals**
 - Once its lines have been read, a table is refused just when its heights don't rise, its flow falls,
   fewer than two rows flow, or it has flow at or below 0 m and no dry row.
-- Each correction that's accepted has a table in force when it begins. If it has one, and its dates
-  are in order, it's refused just when it begins before an earlier one is complete, or both take
-  effect at once on the same day. That those first two checks refuse nothing else is only tested.
+- Each correction that's accepted has a table in force when it begins. It clashes with an earlier one
+  just when it begins before that one is complete, or both take effect at once on the same day. It's
+  only tested that one with a table, dates in order and no clash is always accepted.
 - The new method refuses a height only if, as corrected, it's above the table, and the highest
   segment has passed 100,000,000 m3/s there. The segment's formula is only tested.
 
 ## What's checked at run time
-Nothing is proved of the C code. Its answers are checked on every call, and a wrong one stops the
-program before it prints anything. Given that those checks pass, it's proved that:
+Nothing is proved of the C code. Its answers are checked on every call, and a wrong table, or a flow
+that isn't between those of the rows on either side, stops the program before it prints anything. Any
+other wrong flow would pass. Given that those checks pass, it's proved that:
 
 - Each reading is converted once, by both methods with the newest table that had begun by its date.
 - The old method gives a listed height exactly its listed flow. Any other height gets no less than
@@ -93,12 +95,14 @@ program before it prints anything. Given that those checks pass, it's proved tha
 ## What's only tested
 These are compared with plain versions, on generated inputs:
 - That between and beyond the rows, the old flows are on the straight line and the new ones follow
-  the logarithmic formula, to the nearest litre a second. So it's only tested that the old flow
-  never falls between two neighbouring rows, or beyond the table.
+  the logarithmic formula, to the nearest litre a second. (A new flow can be off by a few parts in a
+  billion more, where rows are millimetres apart and kilometres deep.) So it's only tested that the
+  old flow never falls between two neighbouring rows, or beyond the table.
 - That the volumes are the trapezoid rule's, and that the years' add up to the whole.
 - The whole report, which covers what the proofs of its rows leave out: the counts in its heading,
   the digits of flows, volumes and changes, the Move column, that a peak's date is the first on which
-  it was reached, which rows of volumes and differences are listed, and laying the rows out as text.
+  it was reached, which rows of volumes and differences are listed, that each row of volumes is given
+  its own year's figures, and laying the rows out as text.
 
 Parsing the files, the command line, passing the results to the output, and making up records are
 tested on examples and some generated inputs. A script runs a million readings through the built
