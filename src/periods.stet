@@ -82,6 +82,7 @@ pub fn summarize(record: [Conversion], max_gap: Duration) -> Periods {
   spans = totals.spans(record.map(converted => converted.reading.time), max_gap)
   var years = List<Year>(), start = 0
   while start < record.size {
+    // The years so far are summed up in full, and hold all of the readings before `start`.
     invariant every year in years { is_period_of(year.period, readings_of(year.number, record)) }
     invariant every at in 0..start {
       years.any(year => year.number == water_year(record[at].reading.time))
