@@ -269,3 +269,148 @@ test "a correction is whole on its last day, unless it's superseded or the file 
     }
   })
 }
+
+test "floods go on rising above a table whose last two rows list the same flow" with scenarios {
+  rows = """
+    from,height,flow
+    2000-10-01,1,10
+    2000-10-01,2,40
+    2000-10-01,3.99,160
+    2000-10-01,4,160
+    """
+  input = """
+    time,height
+    2001-01-01T00:00:00Z,3.995
+    2001-01-02T00:00:00Z,4
+    2001-01-03T00:00:00Z,5
+    2001-01-04T00:00:00Z,6
+    """
+  expected = """
+    time,height,table,shift,old_flow,old_basis,new_flow,new_basis
+    2001-01-01T00:00:00Z,3.995,2000-10-01,0.000,160.000,table,160.000,table
+    2001-01-02T00:00:00Z,4.000,2000-10-01,0.000,160.000,table,160.000,table
+    2001-01-03T00:00:00Z,5.000,2000-10-01,0.000,160.000,estimate,250.000,estimate
+    2001-01-04T00:00:00Z,6.000,2000-10-01,0.000,160.000,estimate,360.000,estimate
+
+    """
+  with_tool(() => {
+    write_file("ratings", rows)
+    expect run_command("convert ratings -", input) == CommandResult { stdout: expected }
+  })
+}
+
+test "the flow falls away to the dry height, though the lowest two rows are level" with scenarios {
+  rows = """
+    from,height,flow
+    2000-10-01,0.2,0
+    2000-10-01,1.2,10
+    2000-10-01,1.3,10
+    2000-10-01,2.2,40
+    """
+  input = """
+    time,height
+    2001-01-01T00:00:00Z,0.2
+    2001-01-02T00:00:00Z,0.201
+    2001-01-03T00:00:00Z,0.7
+    2001-01-04T00:00:00Z,1.2
+    2001-01-05T00:00:00Z,1.25
+    """
+  expected = """
+    time,height,table,shift,old_flow,old_basis,new_flow,new_basis
+    2001-01-01T00:00:00Z,0.200,2000-10-01,0.000,0.000,table,0.000,table
+    2001-01-02T00:00:00Z,0.201,2000-10-01,0.000,0.010,table,0.000,table
+    2001-01-03T00:00:00Z,0.700,2000-10-01,0.000,5.000,table,2.500,table
+    2001-01-04T00:00:00Z,1.200,2000-10-01,0.000,10.000,table,10.000,table
+    2001-01-05T00:00:00Z,1.250,2000-10-01,0.000,10.000,table,10.000,table
+
+    """
+  with_tool(() => {
+    write_file("ratings", rows)
+    expect run_command("convert ratings -", input) == CommandResult { stdout: expected }
+  })
+}
+
+test "beyond either end, a row that differs by exactly a tenth counts" with scenarios {
+  rows = """
+    from,height,flow
+    2000-10-01,1,10
+    2000-10-01,1.05,10.999
+    2000-10-01,1.1,11
+    2000-10-01,2,40
+    2000-10-01,3.6,90
+    2000-10-01,3.9,90.001
+    2000-10-01,4,100
+    """
+  input = """
+    time,height
+    2001-01-01T00:00:00Z,0.5
+    2001-01-02T00:00:00Z,1.05
+    2001-01-03T00:00:00Z,3.9
+    2001-01-04T00:00:00Z,5
+    """
+  expected = """
+    time,height,table,shift,old_flow,old_basis,new_flow,new_basis
+    2001-01-01T00:00:00Z,0.500,2000-10-01,0.000,0.010,estimate,5.000,estimate
+    2001-01-02T00:00:00Z,1.050,2000-10-01,0.000,10.999,table,10.999,table
+    2001-01-03T00:00:00Z,3.900,2000-10-01,0.000,90.001,table,90.001,table
+    2001-01-04T00:00:00Z,5.000,2000-10-01,0.000,199.990,estimate,125.000,estimate
+
+    """
+  with_tool(() => {
+    write_file("ratings", rows)
+    expect run_command("convert ratings -", input) == CommandResult { stdout: expected }
+  })
+}
+
+test "if no row differs by a tenth, the curve goes through the two ends" with scenarios {
+  rows = """
+    from,height,flow
+    2000-10-01,2,100
+    2000-10-01,2.05,101
+    2000-10-01,2.1,105
+    """
+  input = """
+    time,height
+    2001-01-01T00:00:00Z,1
+    2001-01-02T00:00:00Z,2.05
+    2001-01-03T00:00:00Z,4.2
+    2001-01-04T00:00:00Z,2.1
+    """
+  changes = """
+    begins,complete,shift
+    2001-01-04,2001-01-04,0.9
+    """
+  expected = """
+    time,height,table,shift,old_flow,old_basis,new_flow,new_basis
+    2001-01-01T00:00:00Z,1.000,2000-10-01,0.000,80.000,estimate,50.000,estimate
+    2001-01-02T00:00:00Z,2.050,2000-10-01,0.000,101.000,table,101.000,table
+    2001-01-03T00:00:00Z,4.200,2000-10-01,0.000,273.000,estimate,210.000,estimate
+    2001-01-04T00:00:00Z,2.100,2000-10-01,0.900,105.000,table,150.000,estimate
+
+    """
+  with_tool(() => {
+    write_file("ratings", rows)
+    write_file("shifts", changes)
+    expect run_command("convert ratings - --corrections shifts", input)
+      == CommandResult { stdout: expected }
+  })
+}
+
+test "a table that lists only one flow is refused, even if no reading uses it" with scenarios {
+  rows = """
+    from,height,flow
+    2000-10-01,1,10
+    2000-10-01,2,40
+    2005-10-01,0.2,0
+    2005-10-01,1,10
+    2005-10-01,2,10
+    """
+  input = "time,height\n2001-01-01T00:00:00Z,1.5"
+  with_tool(() => {
+    write_file("ratings", rows)
+    expect run_command("{each("convert", "compare")} ratings -", input) == refusal(
+      1,
+      "ratings: the table from 2005-10-01 lists the same flow in every row that flows",
+    )
+  })
+}
