@@ -5,17 +5,51 @@
 // where a depth is a height above the table's dry height. Zero has no logarithm, so below the
 // lowest row that flows, the lowest segment carries on. It reaches zero just at the dry height.
 // Above the table, the highest segment carries on.
-import ./rating { Table }
+import ./rating { Row, Table }
 import ./units { CubicMetresPerSecond, Flow, Level, max_flow }
 
 // Depths are in millimetres, and flows in litres a second.
 type Segment { low_depth: F64, low_flow: F64, inverse_exponent: F64 }
 
-// The segment that serves the heights with `rows_below` rows beneath them.
-fn segment_of(table: Table, rows_below: Int) -> Segment {
+spec fn differs_by_a_tenth(row: Row, end: Row) -> Bool {
+  10 * (row.flow.units - end.flow.units).abs() >= end.flow.units
+}
+
+// Of the rows that flow, it's the nearest to `end` that differs by a tenth, or else the other end.
+spec fn is_partner(partner: Row, table: Table, end: Row, other_end: Row) -> Bool {
+  distance = (partner.height.units - end.height.units).abs()
+  table.rows.has(partner)
+    and (differs_by_a_tenth(partner, end) or partner == other_end)
+    and every row in table.rows {
+      if row.flow > 0 and differs_by_a_tenth(row, end) {
+        (row.height.units - end.height.units).abs() >= distance
+      }
+    }
+}
+
+// The two rows that the curve goes through, for the heights with `rows_below` rows beneath them.
+fn rows_for(table: Table, rows_below: Size) -> (Row, Row) {
+  require rows_below <= table.rows.size
+  spec bottom = table.rows[table.dry_rows]
+  spec top = table.rows[table.rows.size - 1]
+  claim if rows_below <= table.dry_rows {
+    result.0 == bottom and is_partner(result.1, table, bottom, top)
+  } else if rows_below == table.rows.size {
+    result.1 == top and is_partner(result.0, table, top, bottom)
+  } else {
+    result == (table.rows[rows_below - 1], table.rows[rows_below])
+  }
+
+  // Both have a logarithm, and the curve can only be level between two rows that flow.
+  claim result.0.flow > 0 and result.0.height < result.1.height
+  claim result.0.flow < result.1.flow or table.dry_rows < rows_below < table.rows.size
+
   at = (rows_below - 1).clamp(table.dry_rows, table.rows.size - 2)
-  low = table.rows[at]
-  high = table.rows[at + 1]
+  (table.rows[at], table.rows[at + 1])
+}
+
+fn segment_of(table: Table, rows_below: Size) -> Segment {
+  (low, high) = rows_for(table, rows_below)
   low_depth = F64(depth_of(table, low.height))
   low_flow = F64(low.flow.units)
 

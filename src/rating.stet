@@ -11,6 +11,7 @@ pub type Table {
 }
   claim @dry_rows + 2 <= @rows.size
   claim every at, row in @rows { (row.flow == 0) == (at < @dry_rows) }
+  claim @rows[@dry_rows].flow < @rows[@rows.size - 1].flow
   claim @dry_rows > 0 or @rows[0].height > 0
   claim every i in 0..@rows.size {
     every j in i + 1..@rows.size {
