@@ -18,9 +18,9 @@ SPEC.md is a brief, so these were decided here. The district should confirm them
 - **Is a peak an estimate if a lesser flow that year was above the table?** Here it isn't. So where a
   taller table comes in during a year, its peak can be unmarked although its highest water was beyond
   the table. Such peaks could be marked, and so could ranks.
-- **What if the lowest two rows that flow, or the highest two, list the same flow?** Here the new method
-  carries that flow on. So it's given in full a millimetre above the dry height, unmarked if the table
-  lists that height, and to every flood above the table. Such a table could be refused.
+- **Should a table whose flow barely rises be refused too?** Here it's accepted, and the curve beyond it
+  is nearly level. With the rows (0.2, 0), (1.2, 10) and (2.2, 10.1), the new method gives 9.056 m3/s a
+  millimetre above the dry height, unmarked, and 10.201 at 4.2 m.
 - **When does a day begin?** Here, at midnight UTC, for tables, corrections and water years alike.
 
 ## Rules that must always hold
@@ -32,14 +32,15 @@ SPEC.md is a brief, so these were decided here. The district should confirm them
    day that it's complete, unless a newer table, or a correction that takes effect at once, has taken
    over by then.
 6. A bigger flood never ranks below a smaller one.
+7. Above a table, the new method's curve always goes on rising, whatever its last rows list.
 
 ## Other rules
-- A table needs two rows with a flow above zero. Neighbouring rows may list the same flow. If no row
-  lists a flow of zero, its heights have to be above the gauge's zero.
-- Beyond the table, each method carries on its nearest segment. The old one stops at zero flow, and
-  the new one reaches zero at the dry height.
-- Between the dry height and the lowest row that flows, the new method carries on its lowest segment,
-  since zero has no logarithm. That's not an estimate if the table lists the dry height.
+- A table needs two rows with different flows above zero, even if no reading uses it. Neighbouring rows
+  may list the same flow. If no row lists a flow of zero, its heights have to be above the gauge's zero.
+- Beyond the table, the old method carries on its nearest segment, even a level one, and stops at zero
+  flow. The new one reaches zero at the dry height.
+- A new flow between the dry height and the lowest row that flows isn't an estimate if the table lists
+  the dry height.
 - A new flow is an estimate if the height is beyond the table either as read or as corrected.
 - The old method ignores corrections.
 - A correction belongs to the table in force on the day that it begins. Corrections can't overlap,

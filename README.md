@@ -8,6 +8,12 @@ Converts a flood district's gauge heights to river flows in two ways, and shows 
   segments, `flow = C * (height - dry height) ^ b`. It also phases in dated corrections for a
   shifting riverbed.
 
+Above the highest row, and between the dry height and the lowest row that flows, the new method follows
+that formula through two rows that flow. One is the row at that end. The other is the nearest whose flow
+differs from the end row's by at least a tenth of the end row's flow, or the row at the other end if none
+differs so much. A table whose flowing rows all list the same flow is refused. The rule can't know of a
+change in the channel beyond the table, such as where the river spills over its banks.
+
 ## Running it
 Building needs a C compiler. Keep the folder out/riverflow.foreign beside the program.
 
@@ -49,6 +55,8 @@ These hold for all tables, corrections and readings. The proofs don't rule out a
 - Without a correction, a listed height gets exactly its listed flow.
 - With the same table and at the same time, higher water never gets less flow, whatever the
   corrections are, and beyond the table too.
+- Beyond either end of the rows that flow, the two rows that are chosen are those of the rule above, and
+  the higher one lists more flow. That the curve through them goes on rising is only tested.
 - There's no shift until one of the table's corrections begins. It then moves steadily from that
   table's last shift, or from zero, to the nearest millimetre, and never overshoots. It's whole from
   when it's complete until the next correction begins, for as long as its table is in force.
@@ -74,12 +82,13 @@ These hold for all tables, corrections and readings. The proofs don't rule out a
 
 **Refusals**
 - Once its lines have been read, a table is refused just when its heights don't rise, its flow falls,
-  fewer than two rows flow, or it has flow at or below 0 m and no dry row.
+  fewer than two rows flow, those that flow all list the same flow, or it has flow at or below 0 m and
+  no dry row.
 - Each correction that's accepted has a table in force when it begins. It clashes with an earlier one
   just when it begins before that one is complete, or both take effect at once on the same day. It's
   only tested that one with a table, dates in order and no clash is always accepted.
-- The new method refuses a height only if, as corrected, it's above the table, and the highest
-  segment has passed 100,000,000 m3/s there. The segment's formula is only tested.
+- The new method refuses a height only if, as corrected, it's above the table, and the curve
+  has passed 100,000,000 m3/s there. The curve's formula is only tested.
 
 ## What's checked at run time
 Nothing is proved of the C code. Its answers are checked on every call, and a wrong table, or a flow

@@ -2,9 +2,11 @@
 //
 //     flow = low.flow * (depth / low.depth) ^ exponent
 //
-// where a depth is a height above the table's dry height. Zero has no logarithm, so below the
-// lowest row that flows, the lowest segment carries on. It reaches zero just at the dry height.
-// Above the table, the highest segment carries on.
+// where a depth is a height above the table's dry height. Zero has no logarithm, so the rows that
+// flow also serve the heights below them, where the curve reaches zero just at the dry height.
+//
+// Beyond either end of those rows, the line goes through the end row and the nearest whose flow
+// differs from it by a tenth. The slope to a closer row would be mostly the table's rounding.
 import ./rating { Row, Table }
 import ./units { CubicMetresPerSecond, Flow, Level, max_flow }
 
@@ -44,8 +46,17 @@ fn rows_for(table: Table, rows_below: Size) -> (Row, Row) {
   claim result.0.flow > 0 and result.0.height < result.1.height
   claim result.0.flow < result.1.flow or table.dry_rows < rows_below < table.rows.size
 
-  at = (rows_below - 1).clamp(table.dry_rows, table.rows.size - 2)
-  (table.rows[at], table.rows[at + 1])
+  flowing = table.rows[table.dry_rows..]
+  (lowest, highest) = (flowing[0], flowing[flowing.size - 1])
+  if rows_below <= table.dry_rows {
+    too_close = flowing.partition_point(row => 10 * row.flow.units < 11 * lowest.flow.units)
+    (lowest, flowing.get(too_close) else highest)
+  } else if rows_below == table.rows.size {
+    far_enough = flowing.partition_point(row => 10 * row.flow.units <= 9 * highest.flow.units)
+    (flowing[..far_enough].last() else lowest, highest)
+  } else {
+    (table.rows[rows_below - 1], table.rows[rows_below])
+  }
 }
 
 fn segment_of(table: Table, rows_below: Size) -> Segment {
@@ -53,8 +64,7 @@ fn segment_of(table: Table, rows_below: Size) -> Segment {
   low_depth = F64(depth_of(table, low.height))
   low_flow = F64(low.flow.units)
 
-  // If the two flows are equal, this is infinite, and `depth_for` then gives infinity for any
-  // greater flow and zero for any lesser one, which keeps the segment level.
+  // This is infinite between two rows that list the same flow, where there's nothing to search for.
   inverse_exponent =
     (F64(depth_of(table, high.height)) / low_depth).ln() / (F64(high.flow.units) / low_flow).ln()
 
@@ -111,7 +121,7 @@ fn bounds_of(table: Table, rows_below: Size) -> (Int, Int) {
   (least, most)
 }
 
-// The height is so far above the table that the highest segment has passed `max_flow`.
+// The height is so far above the table that the curve has passed `max_flow`.
 pub spec fn is_too_high(table: Table, height: Level) -> Bool {
   table.rows.all(row => height > row.height)
     and segment_of(table, table.rows.size).depth_for(max_flow.units + 1)

@@ -115,9 +115,11 @@ test "each segment has its own exponent" {
   expect flow_at(table, 1.5) == 33.75 and flow_at(table, 3) == 120
 }
 
-test "a level segment stays level" {
-  table = table_of([(1, 7), (2, 7)])
-  expect flow_at(table, each(0.001, 1.5, 10_000)) == 7
+test "a level segment is level only between its rows" {
+  table = table_of([(1, 7), (2, 7), (3, 21), (6, 21)])
+  expect flow_at(table, each(1.001, 1.5, 1.999)) == 7
+  expect flow_at(table, each(3.001, 4, 5.999)) == 21
+  expect flow_at(table, 0.001) == 0.007 and flow_at(table, 10_000) == 35_000
   expect flow_at(table, 0) == 0
 }
 

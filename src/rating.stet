@@ -19,7 +19,12 @@ pub type Table {
     }
   }
 
-pub type Flaw = height_does_not_rise(Height) | flow_falls(Height) | too_few_rows | no_dry_height
+pub type Flaw =
+  | height_does_not_rise(Height)
+  | flow_falls(Height)
+  | too_few_rows
+  | no_dry_height
+  | flow_never_rises
 
 Flaw is Shown {
   fn text(self) -> LogLine {
@@ -28,6 +33,7 @@ Flaw is Shown {
       :flow_falls(height) => "lists less flow at {height} m than at the height before"
       :too_few_rows => "needs at least two rows with a flow above zero"
       :no_dry_height => "has flow at or below 0 m, so it needs a first row with a flow of zero"
+      :flow_never_rises => "lists the same flow in every row that flows"
     }
   }
 }
@@ -36,6 +42,7 @@ spec fn is_flawless(rows: [Row]) -> Bool {
   rows.size >= 2
     and rows[rows.size - 2].flow > 0
     and (rows[0].flow == 0 or rows[0].height > 0)
+    and rows.any(row => 0 < row.flow < rows[rows.size - 1].flow)
     and every at in 1..rows.size {
       rows[at - 1].height < rows[at].height and rows[at - 1].flow <= rows[at].flow
     }
@@ -54,6 +61,7 @@ pub fn Table.of(from: time.Date, rows: [Row]) -> Table {
   dry_rows = rows.partition_point(row => row.flow == 0)
   if rows.size - dry_rows < 2 { fail Flaw.too_few_rows }
   if dry_rows == 0 and rows[0].height <= 0 { fail Flaw.no_dry_height }
+  if rows[dry_rows].flow == rows[rows.size - 1].flow { fail Flaw.flow_never_rises }
 
   Table { from, rows: copy rows, dry_rows }
 }

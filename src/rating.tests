@@ -4,7 +4,12 @@ test "heights have to rise, and flows mustn't fall" {
   expect table_of([(1, 5), (1, 6)]) fails :height_does_not_rise(1)
   expect table_of([(1, 5), (3, 6), (2, 7)]) fails :height_does_not_rise(2)
   expect table_of([(1, 5), (2, 6), (3, 5.999)]) fails :flow_falls(3)
-  expect table_of([(1, 5), (2, 5)]).rows.size == 2
+  expect table_of([(1, 5), (2, 5), (3, 5.001)]).rows.size == 3
+}
+
+test "the rows that flow can't all list the same flow" {
+  expect table_of([(1, 5), (2, 5)]) fails :flow_never_rises
+  expect table_of([(0, 0), (1, 5), (2, 5), (3, 5)]) fails :flow_never_rises
 }
 
 test "a table needs two rows that flow" {

@@ -19,6 +19,7 @@ pub fn table_of(pairs: [(Height, Flow)], from: Str = "2000-01-01") -> Table {
 pub data Step { millimetres: Int where 1 <= it <= 3000, litres: Int where 0 <= it <= 900_000 }
 
 pub data Sketch { dry_height: LowHeight?, first: Step, rest: List<Step> where 1 <= it.size <= 8 }
+  where rest.any(step => step.litres > 0)
 
 pub type LowHeight = Metres where -100 <= it <= 3000
 
