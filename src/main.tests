@@ -414,3 +414,116 @@ test "a table that lists only one flow is refused, even if no reading uses it" w
     )
   })
 }
+
+test "a peak is marked if the year's water was above its table, but not for low water"
+    with scenarios {
+  rows = """
+    from,height,flow
+    2000-10-01,1,10
+    2000-10-01,2,40
+    2000-10-01,3,90
+    2001-02-01,1,10
+    2001-02-01,3,90
+    2001-02-01,6,900
+    """
+  input = """
+    time,height
+    2001-01-10T00:00:00Z,5
+    2001-03-10T00:00:00Z,4.2
+    2002-03-10T00:00:00Z,4.5
+    2002-08-10T00:00:00Z,0.5
+    """
+  expected = """
+    Readings: 4, from 2001-01-10 to 2002-08-10
+    Beyond the table: 2 by the old method, 2 by the new
+    An e marks an estimate: a figure that uses a reading beyond the table.
+
+    Flood peaks, in m3/s: the highest flow of each water year (October to September)
+    Rank  Was  Move  Year    Old date  Old peak      New date  New peak    Change
+       1    1        2002  2002-03-10   495.000    2002-03-10   346.103    -30.1%
+       2    2        2001  2001-03-10   414.000 e  2001-03-10   275.213 e  -33.5% e
+
+    Volumes, in m3, over the days that the readings cover
+    Year  Days  Old volume    New volume    Change
+    2001   0.0           0 e           0 e    0.0% e
+    2002   0.0           0 e           0 e    0.0% e
+     All   0.0           0 e           0 e    0.0% e
+
+    Largest differences in m3/s: the worst reading in each stretch of a table
+         Table         Stretch                  Time  Height  Shift  Old flow    New flow    Change
+    2001-02-01  3.000 to 6.000  2002-03-10T00:00:00Z   4.500  0.000   495.000     346.103    -30.1%
+    2000-10-01      over 3.000  2001-01-10T00:00:00Z   5.000  0.000   190.000 e   250.000 e  +31.6% e
+    2001-02-01     under 1.000  2002-08-10T00:00:00Z   0.500  0.000     0.000 e     2.500 e  from 0 e
+
+    Largest differences in percent: the worst reading in each stretch of a table
+         Table         Stretch                  Time  Height  Shift  Old flow    New flow    Change
+    2001-02-01     under 1.000  2002-08-10T00:00:00Z   0.500  0.000     0.000 e     2.500 e  from 0 e
+    2001-02-01  3.000 to 6.000  2001-03-10T00:00:00Z   4.200  0.000   414.000     275.213    -33.5%
+    2000-10-01      over 3.000  2001-01-10T00:00:00Z   5.000  0.000   190.000 e   250.000 e  +31.6% e
+
+    """
+  with_tool(() => {
+    write_file("ratings", rows)
+    expect run_command("compare ratings -", input) == CommandResult { stdout: expected }
+  })
+}
+
+test "the new peak is marked for water above the table as read or as corrected" with scenarios {
+  rows = """
+    from,height,flow
+    2000-10-01,1,10
+    2000-10-01,2,40
+    2000-10-01,3,90
+    2002-02-01,1,10
+    2002-02-01,3,90
+    2002-02-01,6,900
+    """
+  input = """
+    time,height
+    2001-10-10T00:00:00Z,2.9
+    2002-03-10T00:00:00Z,4.2
+    2002-11-10T00:00:00Z,6.1
+    2003-03-10T00:00:00Z,5.9
+    """
+  changes = """
+    begins,complete,shift
+    2001-10-01,2001-10-01,0.2
+    2002-11-01,2002-11-01,-0.3
+    2003-01-01,2003-01-01,0
+    """
+  expected = """
+    Readings: 4, from 2001-10-10 to 2003-03-10
+    Beyond the table: 1 by the old method, 2 by the new
+    An e marks an estimate: a figure that uses a reading beyond the table.
+
+    Flood peaks, in m3/s: the highest flow of each water year (October to September)
+    Rank  Was  Move  Year    Old date  Old peak      New date  New peak    Change
+       1    1        2003  2002-11-10   927.000 e  2003-03-10   851.128 e   -8.2% e
+       2    2        2002  2002-03-10   414.000    2002-03-10   275.213 e  -33.5% e
+
+    Volumes, in m3, over the days that the readings cover
+    Year  Days  Old volume    New volume    Change
+    2002   0.0           0             0 e    0.0% e
+    2003   0.0           0 e           0 e    0.0% e
+     All   0.0           0 e           0 e    0.0% e
+
+    Largest differences in m3/s: the worst reading in each stretch of a table
+         Table         Stretch                  Time  Height   Shift  Old flow    New flow    Change
+    2002-02-01  3.000 to 6.000  2002-03-10T00:00:00Z   4.200   0.000   414.000     275.213    -33.5%
+    2002-02-01      over 6.000  2002-11-10T00:00:00Z   6.100  -0.300   927.000 e   804.142 e  -13.3% e
+    2000-10-01  2.000 to 3.000  2001-10-10T00:00:00Z   2.900   0.200    85.000      96.100 e  +13.1% e
+
+    Largest differences in percent: the worst reading in each stretch of a table
+         Table         Stretch                  Time  Height   Shift  Old flow    New flow    Change
+    2002-02-01  3.000 to 6.000  2002-03-10T00:00:00Z   4.200   0.000   414.000     275.213    -33.5%
+    2002-02-01      over 6.000  2002-11-10T00:00:00Z   6.100  -0.300   927.000 e   804.142 e  -13.3% e
+    2000-10-01  2.000 to 3.000  2001-10-10T00:00:00Z   2.900   0.200    85.000      96.100 e  +13.1% e
+
+    """
+  with_tool(() => {
+    write_file("ratings", rows)
+    write_file("shifts", changes)
+    expect run_command("compare ratings - --corrections shifts", input)
+      == CommandResult { stdout: expected }
+  })
+}
