@@ -1,4 +1,8 @@
-import ./samples { converted, moment }
+import ./conversion { Reading }
+import ./corrections { Correction, Schedule }
+import ./rating { Table }
+import ./samples { converted, moment, table_of }
+import ./units { Metres }
 
 test "a water year begins with October" {
   expect water_year(moment("2000-09-30T23:59:59Z")) == 2000
@@ -41,4 +45,45 @@ test "a year's figures come from its own readings, and the years add up to the w
   }
 
   expect readings_seen == record.size
+}
+
+// A reading, and a correction that takes effect on its day. Whole metres often tie, or are listed.
+data Visit { days_later: u8, metres: Int where 0 <= it <= 7, shift: Int where -3 <= it <= 3 }
+
+fn record_of(visits: [Visit], tables: [Table]) -> List<Conversion> {
+  var now = moment("2000-09-27T00:00:00Z"), schedule = Schedule(), readings = List<Reading>()
+  for visit in visits {
+    now += 24h * (Int(visit.days_later) + 1)
+    readings.push(Reading { time: now, height: Metres.units(1000 * visit.metres) })
+    schedule.add(Correction { begins: now, complete: now, shift: Metres.units(1000 * visit.shift) })
+  }
+
+  conversion.convert(tables, schedule, readings)
+}
+
+test "a peak is marked just when an estimate reached it, or that year's water was above its table" (
+  first: Visit,
+  rest: List<Visit>,
+) {
+  tables = [
+    table_of([(2, 40), (3, 90)]),
+    table_of([(2, 40), (3, 90), (6, 900)], "2000-10-04"),
+    table_of([(1, 1), (4, 16)], "2001-02-01"),
+    table_of([(3, 90), (7, 2000)], "2002-02-01"),
+  ]
+  tops: List<Metres> = [3, 6, 4, 7]
+  record = record_of([first] + rest, tables)
+
+  for Year { number, period } in summarize(record, 48h).years {
+    (start, end) = (moment("{number - 1}-10-01T00:00:00Z"), moment("{number}-10-01T00:00:00Z"))
+    own = record.filter(c => start <= c.reading.time < end)
+    is_read_above = own.any(c => c.reading.height > tops[c.table_index])
+    is_corrected_above = own.any(c => c.reading.height + c.shift > tops[c.table_index])
+
+    (older, newer) = (period.older.peak.flow, period.newer.peak.flow)
+    is_old_reached = own.any(c => c.old_flow.is_estimate and c.old_flow.value == older.value)
+    is_new_reached = own.any(c => c.new_flow.is_estimate and c.new_flow.value == newer.value)
+    expect older.is_estimate == (is_old_reached or is_read_above)
+    expect newer.is_estimate == (is_new_reached or is_read_above or is_corrected_above)
+  }
 }
