@@ -15,9 +15,6 @@ SPEC.md is a brief, so these were decided here. The district should confirm them
   heights.
 - **Which floods are ranked?** Here, the highest flow of each water year, October to September. A
   year's second flood isn't ranked, and a flood that spans two years can be the peak of both.
-- **Is a peak an estimate if a lesser flow that year was above the table?** Here it isn't. So where a
-  taller table comes in during a year, its peak can be unmarked although its highest water was beyond
-  the table. Such peaks could be marked, and so could ranks.
 - **Should a table whose flow barely rises be refused too?** Here it's accepted, and the curve beyond it
   is nearly level. With the rows (0.2, 0), (1.2, 10) and (2.2, 10.1), the new method gives 9.056 m3/s a
   millimetre above the dry height, unmarked, and 10.201 at 4.2 m.
@@ -33,6 +30,7 @@ SPEC.md is a brief, so these were decided here. The district should confirm them
    over by then.
 6. A bigger flood never ranks below a smaller one.
 7. Above a table, the new method's curve always goes on rising, whatever its last rows list.
+8. A year in which the water was above its table never shows an unmarked peak by that method.
 
 ## Other rules
 - A table needs two rows with different flows above zero, even if no reading uses it. Neighbouring rows

@@ -65,7 +65,9 @@ These hold for all tables, corrections and readings. The proofs don't rule out a
 - An old flow is an estimate just when its height is beyond the table. A new flow is one just when
   its height is beyond the table either as read or as corrected.
 - For each method, a volume is an estimate just when one of its readings is, and a peak just when a
-  reading that reached it is.
+  reading that reached it is, or any reading of that water year is above its own table. For the old
+  method that's the height as read, and for the new either as read or as corrected. So a reading below
+  its table marks the peak only if it reached it.
 - In each line of `convert` and each row of `compare`, the old and the new figure have their own
   method's mark, and a change has one just when either of them does.
 

@@ -21,6 +21,8 @@ pub data Conversion {
   shift: Shift,
   old_flow: Marked<Flow>,
   new_flow: Marked<Flow>,
+  is_old_above_table: Bool,  // the height as read
+  is_new_above_table: Bool,  // the height either as read or as corrected
 }
 
 pub type Unconvertible = no_table(Reading) | too_high(Reading)
@@ -107,6 +109,10 @@ spec fn is_converted(tables: [Table], schedule: Schedule, conversion: Conversion
     and new_flow(table, schedule, conversion.reading) == conversion.new_flow
     and agrees_with_rows(table, conversion.reading.height, conversion.old_flow.value)
     and conversion.old_flow.is_estimate == table.is_beyond(conversion.reading.height)
+    and conversion.is_old_above_table == table.is_above(conversion.reading.height)
+    and conversion.is_new_above_table
+      == (table.is_above(conversion.reading.height)
+        or table.is_above(conversion.reading.height + conversion.shift))
 }
 
 // The C module picks each reading's table, for both methods, and gives its old flow.
@@ -141,19 +147,27 @@ pub fn convert(tables: [Table], schedule: Schedule, readings: [Reading]) -> List
 
   var conversions = List<Conversion>()
   for at, reading in readings {
+    invariant every conversion in conversions { is_converted(tables, schedule, conversion) }
+
     answer = answers[at]
     table_index = Size.of(answer.table_index) else fail Unconvertible.no_table(reading)
     table = tables[table_index]
     old_value =
       Flow.of(CubicMetresPerSecond.units(answer.flow)) else fail Unconvertible.too_high(reading)
 
-    conversions.push(Conversion {
+    shift = shift_for(table, schedule, reading.time)
+    converted = Conversion {
       reading,
       table_index,
-      shift: shift_for(table, schedule, reading.time),
+      shift,
       old_flow: Marked { value: old_value, is_estimate: table.is_beyond(reading.height) },
       new_flow: new_flow(table, schedule, reading) else fail Unconvertible.too_high(reading),
-    })
+      is_old_above_table: table.is_above(reading.height),
+      is_new_above_table: table.is_above(reading.height) or table.is_above(reading.height + shift),
+    }
+
+    prove is_converted(tables, schedule, converted)
+    conversions.push(converted)
   }
 
   conversions

@@ -22,23 +22,26 @@ fn water_year(moment: Moment) -> Int {
 }
 
 // A volume is an estimate just when one of its readings is. The peak is the greatest flow, at a
-// time when it was reached, and is an estimate just when a reading that reached it is.
+// time when it was reached, and is an estimate just when a reading that reached it is, or any
+// reading was above its table.
 spec fn is_summary_of(
   summary: Summary,
   record: [Conversion],
   flow: fn(Conversion) -> Marked<Flow>,
+  is_above_table: fn(Conversion) -> Bool,
 ) -> Bool {
   Summary { peak, volume } = summary
   volume.is_estimate == record.any(one => flow(one).is_estimate)
     and record.all(one => flow(one).value <= peak.flow.value)
     and record.any(one => flow(one).value == peak.flow.value and one.reading.time == peak.time)
     and peak.flow.is_estimate
-      == record.any(one => flow(one).value == peak.flow.value and flow(one).is_estimate)
+      == (record.any(one => flow(one).value == peak.flow.value and flow(one).is_estimate)
+        or record.any(one => is_above_table(one)))
 }
 
 spec fn is_period_of(period: Period, record: [Conversion]) -> Bool {
-  is_summary_of(period.older, record, converted => converted.old_flow)
-    and is_summary_of(period.newer, record, converted => converted.new_flow)
+  is_summary_of(period.older, record, one => one.old_flow, one => one.is_old_above_table)
+    and is_summary_of(period.newer, record, one => one.new_flow, one => one.is_new_above_table)
 }
 
 fn period_of(record: [Conversion], spans: [Duration]) -> Period {
@@ -47,8 +50,20 @@ fn period_of(record: [Conversion], spans: [Duration]) -> Period {
 
   var older = List<Sample>(), newer = List<Sample>(), covered = 0s
   for at, converted in record {
-    older.push(Sample { time: converted.reading.time, flow: converted.old_flow, span: spans[at] })
-    newer.push(Sample { time: converted.reading.time, flow: converted.new_flow, span: spans[at] })
+    older.push(Sample {
+      time: converted.reading.time,
+      flow: converted.old_flow,
+      is_above_table: converted.is_old_above_table,
+      span: spans[at],
+    })
+
+    newer.push(Sample {
+      time: converted.reading.time,
+      flow: converted.new_flow,
+      is_above_table: converted.is_new_above_table,
+      span: spans[at],
+    })
+
     covered += spans[at]
   }
 
@@ -77,6 +92,14 @@ pub fn summarize(record: [Conversion], max_gap: Duration) -> Periods {
   }
 
   claim every at in 1..result.years.size { result.years[at - 1].number < result.years[at].number }
+
+  // A year in which the water was above its table never has an unmarked peak by that method.
+  claim every year in result.years {
+    every one in readings_of(year.number, record) {
+      (year.period.older.peak.flow.is_estimate or not one.is_old_above_table)
+        and (year.period.newer.peak.flow.is_estimate or not one.is_new_above_table)
+    }
+  }
 
   proof years_are_in_order(record)
   spans = totals.spans(record.map(converted => converted.reading.time), max_gap)

@@ -74,8 +74,14 @@ pub fn Table.dry_height(self) -> Height {
   if @dry_rows == 0 { 0 } else { @rows[@dry_rows - 1].height }
 }
 
+pub fn Table.is_above(self, height: Metres) -> Bool {
+  claim result == @rows.all(row => height > row.height)
+
+  height > @rows[@rows.size - 1].height
+}
+
 pub fn Table.is_beyond(self, height: Metres) -> Bool {
   claim result == (@rows.all(row => height < row.height) or @rows.all(row => height > row.height))
 
-  height < @rows[0].height or height > @rows[@rows.size - 1].height
+  height < @rows[0].height or @is_above(height)
 }

@@ -34,6 +34,8 @@ fn record_of(entries: [Entry]) -> List<Conversion> {
       shift: Metres.units(entry.shift),
       old_flow: flow_of(entry.older),
       new_flow: flow_of(entry.newer),
+      is_old_above_table: entry.metres > 3,
+      is_new_above_table: 1000 * entry.metres + entry.shift > 3000,
     })
   }
 
@@ -49,6 +51,8 @@ data Point {
   gauge: Text,
   older: Marked<Int>,
   newer: Marked<Int>,
+  is_read_above: Bool,
+  is_corrected_above: Bool,
 }
 
 fn whole(flow: Marked<Flow>) -> Marked<Int> {
@@ -56,7 +60,7 @@ fn whole(flow: Marked<Flow>) -> Marked<Int> {
 }
 
 fn point_at(record: [Conversion], at: Int, max_gap: Duration) -> Point {
-  Conversion { reading, table_index, shift, old_flow, new_flow } = record[at]
+  Conversion { reading, table_index, shift, old_flow, new_flow, .. } = record[at]
   var seconds = 0
   for neighbour in [at - 1, at + 1] {
     other = record.get(neighbour) else continue
@@ -73,6 +77,8 @@ fn point_at(record: [Conversion], at: Int, max_gap: Duration) -> Point {
     gauge: "{reading.height} {shift}",
     older: whole(old_flow),
     newer: whole(new_flow),
+    is_read_above: reading.height > 3,
+    is_corrected_above: reading.height + shift > 3,
   }
 }
 
@@ -92,14 +98,20 @@ fn plain_change(older: Marked<Int>, newer: Marked<Int>) -> Text {
 
 data PlainPeak { day: Text, flow: Marked<Int>, rank: Int }
 
-fn plain_peak(points: [Point], year: Int, flow: fn(Point) -> Marked<Int>) -> PlainPeak {
+fn plain_peak(
+  points: [Point],
+  year: Int,
+  flow: fn(Point) -> Marked<Int>,
+  is_above: fn(Point) -> Bool,
+) -> PlainPeak {
   own = points.filter(point => point.year == year)
   highest = own.filter(point => own.all(other => flow(other).value <= flow(point).value))
   value = flow(highest[0]).value
   bigger_years = points.filter(point => flow(point).value > value).map(point => point.year)
+  is_estimate = highest.any(point => flow(point).is_estimate) or own.any(is_above)
   PlainPeak {
     day: highest[0].day,
-    flow: Marked { value, is_estimate: highest.any(point => flow(point).is_estimate) },
+    flow: Marked { value, is_estimate },
     rank: Set.of(bigger_years).size + 1,
   }
 }
@@ -109,10 +121,10 @@ fn plain_peak_rows(points: [Point]) -> List<Text> {
   var rows = List<Text>()
   for rank in 1..=years.size {
     for year in years {
-      newer = plain_peak(points, year, point => point.newer)
+      newer = plain_peak(points, year, p => p.newer, p => p.is_read_above or p.is_corrected_above)
       if newer.rank != rank { continue }
 
-      older = plain_peak(points, year, point => point.older)
+      older = plain_peak(points, year, p => p.older, p => p.is_read_above)
       rise = older.rank - rank
       move = if rise > 0 { " up {rise}" } else if rise < 0 { " down {-rise}" } else { "" }
       both = "{older.day} {plain_flow(older.flow)} {newer.day} {plain_flow(newer.flow)}"

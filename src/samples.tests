@@ -61,5 +61,7 @@ pub fn converted(at: Moment, height: Height, older: Flow, newer: Flow) -> Conver
     shift: 0,
     old_flow: Marked { value: older, is_estimate: false },
     new_flow: Marked { value: newer, is_estimate: false },
+    is_old_above_table: false,
+    is_new_above_table: false,
   }
 }

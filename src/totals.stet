@@ -3,7 +3,7 @@ import ./marked { Marked }
 import ./units { Flow }
 
 // A flow, and the length of time that it stands for.
-pub data Sample { time: Moment, flow: Marked<Flow>, span: Duration }
+pub data Sample { time: Moment, flow: Marked<Flow>, is_above_table: Bool, span: Duration }
 
 pub data Peak { time: Moment, flow: Marked<Flow> }
 
@@ -53,6 +53,7 @@ pub fn volume(samples: [Sample]) -> Marked<Microlitres> {
 }
 
 // The greatest flow, when it was first reached. It's an estimate if any reading that reached it is.
+// It's also one if any reading was above its table, whose true flow may have been the greatest.
 pub fn peak(samples: [Sample]) -> Peak {
   require samples.size > 0
   claim every sample in samples { sample.flow.value <= result.flow.value }
@@ -61,7 +62,8 @@ pub fn peak(samples: [Sample]) -> Peak {
   }
 
   claim result.flow.is_estimate
-    == samples.any(sample => sample.flow.value == result.flow.value and sample.flow.is_estimate)
+    == (samples.any(sample => sample.flow.value == result.flow.value and sample.flow.is_estimate)
+      or samples.any(sample => sample.is_above_table))
 
   var highest = Peak { time: samples[0].time, flow: samples[0].flow }
   for sample in samples {
@@ -72,6 +74,7 @@ pub fn peak(samples: [Sample]) -> Peak {
     }
   }
 
+  if samples.any(sample => sample.is_above_table) { highest.flow.is_estimate = true }
   highest
 }
 

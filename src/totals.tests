@@ -4,6 +4,7 @@ fn hourly(flows: [(Flow, Bool)]) -> List<Sample> {
   List.filled_by(flows.size, at => Sample {
     time: hour(at),
     flow: Marked { value: flows[at].0, is_estimate: flows[at].1 },
+    is_above_table: false,
     span: 1h,
   })
 }
@@ -29,6 +30,7 @@ test "a volume is the trapezoid rule's" (first: Flow, steps: List<(u8, Flow)>, m
   samples = List.filled_by(times.size, at => Sample {
     time: times[at],
     flow: Marked { value: flows[at], is_estimate: false },
+    is_above_table: false,
     span: lengths[at],
   })
 
@@ -40,11 +42,17 @@ test "one estimate marks the volume, even an estimate of no flow" {
     == Marked { value: 3600 * 1_000_000_000, is_estimate: true }
 }
 
-test "a peak is an estimate only if a reading that reached it is" {
+test "with no water above the table, a peak is an estimate only if a reading that reached it is" {
   expect peak(hourly([(1, true), (5, false), (2, true)]))
     == Peak { time: hour(1), flow: Marked { value: 5, is_estimate: false } }
   expect peak(hourly([(1, false), (5, false), (5, true)]))
     == Peak { time: hour(1), flow: Marked { value: 5, is_estimate: true } }
+}
+
+test "water above the table marks the peak, before or after it, and doesn't move it" {
+  var samples = hourly([(1, true), (5, false), (2, true)])
+  samples[each(0, 2)].is_above_table = true
+  expect peak(samples) == Peak { time: hour(1), flow: Marked { value: 5, is_estimate: true } }
 }
 
 test "equal floods share a rank" {
