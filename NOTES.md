@@ -1,24 +1,9 @@
 # Notes
 
 ## Open questions
-SPEC.md is a brief, so these were decided here. The district should confirm them.
-
-- **Does a correction outlive its table?** Here it doesn't. A new table is taken to be measured on
-  the riverbed as it then was, so it starts with no correction. One that's still phasing in is cut
-  short without a word, and never reaches its shift. It could be refused, or carried over.
-- **May a correction begin before every table?** Here it's refused, since it would never apply. So if
-  old tables are left out of the ratings, their corrections have to be left out too.
-- **May a correction take effect at once on the day that a gradual one is complete?** Here it may, as
-  when a flood clears a bar that had been building up. The gradual one reaches its whole shift at
-  midnight and is replaced just then, so that day's readings get the later one's.
-- **Is a correction the same at every height?** Here it is. Some districts taper one toward flood
-  heights.
-- **Which floods are ranked?** Here, the highest flow of each water year, October to September. A
-  year's second flood isn't ranked, and a flood that spans two years can be the peak of both.
 - **Should a table whose flow barely rises be refused too?** Here it's accepted, and the curve beyond it
   is nearly level. With the rows (0.2, 0), (1.2, 10) and (2.2, 10.1), the new method gives 9.056 m3/s a
   millimetre above the dry height, unmarked, and 10.201 at 4.2 m.
-- **When does a day begin?** Here, at midnight UTC, for tables, corrections and water years alike.
 
 ## Rules that must always hold
 1. Without a correction, a height listed in the table returns exactly its listed flow.
@@ -41,14 +26,21 @@ SPEC.md is a brief, so these were decided here. The district should confirm them
   the dry height.
 - A new flow is an estimate if the height is beyond the table either as read or as corrected.
 - The old method ignores corrections.
-- A correction belongs to the table in force on the day that it begins. Corrections can't overlap,
-  one whose two dates are equal takes effect at once, and a phased shift is rounded to a millimetre.
-  Two that take effect at once on the same day are refused, and so is one that begins before every
-  table.
+- Days begin at midnight UTC, for tables, corrections and water years alike.
+- A correction is the same at every height.
+- A correction belongs to the table in force on the day that it begins. A new table ends the last
+  table's corrections, even one that's still phasing in.
+- A correction that begins before every table is refused. So if old tables are left out of the ratings,
+  their corrections have to be left out too.
+- Corrections can't overlap, one whose two dates are equal takes effect at once, and a phased shift is
+  rounded to a millimetre. Two that take effect at once on the same day are refused.
+- A correction may take effect at once on the day that a gradual one is complete. That day's readings
+  get the later one's shift.
 - Each reading stands for the time halfway to its neighbours, and all of that counts in its own water
   year. A gap longer than `--max-gap`, 48 hours by default, adds no volume and no days.
-- A water year is named for the year in which it ends. One with any reading is ranked, however few
-  days it covers.
+- Each water year's highest flow is ranked, however few days its readings cover. So a year's second
+  flood isn't ranked, and a flood that spans two years can be the peak of both.
+- A water year runs from October to September, and is named for the year in which it ends.
 - Equal peaks share a rank. An estimated peak is ranked at its estimated size, and the mark is on the
   flow and not the rank.
 - The lists of largest differences have one reading from each stretch between two rows of a table,
