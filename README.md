@@ -25,7 +25,8 @@ Building needs a C compiler. Keep the folder out/riverflow.foreign beside the pr
 
 `make-up` invents a record, and `convert` lists each reading's old and new flow as CSV. `compare`
 ranks each year's flood peak, compares volumes, and lists where the methods differ most, with an `e`
-after each estimate. Its peaks begin like this:
+after each estimate. A peak also gets one if any of that year's water was above its table, since that
+flood may really have been the greatest. The peaks begin like this:
 
     Rank  Was    Move  Year    Old date  Old peak      New date   New peak    Change
        1    1          2011  2011-01-13   802.311 e  2011-01-13  1,064.173 e  +32.6% e
@@ -37,7 +38,7 @@ after each estimate. Its peaks begin like this:
 
 Each command has `--help`. The exit code is 1 for bad data, 2 for a wrong command line or a file
 that can't be read, and 3 if output was lost, or 141 if it was to a closed pipe.
-A million readings take about a second and 110 MB.
+A million readings take a second or two, and up to 135 MB.
 
 ## The files
 They're CSV with a header. Heights and shifts are in metres and flows in m3/s, to three places.
@@ -56,7 +57,7 @@ These hold for all tables, corrections and readings. The proofs don't rule out a
 - With the same table and at the same time, higher water never gets less flow, whatever the
   corrections are, and beyond the table too.
 - Beyond either end of the rows that flow, the two rows that are chosen are those of the rule above, and
-  the higher one lists more flow. That the curve through them goes on rising is only tested.
+  the higher one lists more flow. That the curve goes through them, and so rises, is only tested.
 - There's no shift until one of the table's corrections begins. It then moves steadily from that
   table's last shift, or from zero, to the nearest millimetre, and never overshoots. It's whole from
   when it's complete until the next correction begins, for as long as its table is in force.
