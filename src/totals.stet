@@ -17,8 +17,11 @@ spec fn bridged_before(times: [Moment], at: Int, max_gap: Duration) -> Int {
   if gap <= max_gap.micros() { gap } else { 0 }
 }
 
+// Whether the time between two neighbouring readings is a hole in the record.
+pub fn is_gap(interval: Duration, max_gap: Duration) -> Bool { interval > max_gap }
+
 // Each reading stands for the time halfway to its neighbours, which adds up to the trapezoid rule.
-// An interval longer than `max_gap` is a hole in the record, and counts for nothing.
+// A gap counts for nothing.
 pub fn spans(times: [Moment], max_gap: Duration) -> List<Duration> {
   claim result.size == times.size
   claim every at, span in result {
@@ -35,7 +38,7 @@ pub fn spans(times: [Moment], max_gap: Duration) -> List<Duration> {
     }
 
     interval = times[at] - times[at - 1]
-    if interval > max_gap { continue }
+    if is_gap(interval, max_gap) { continue }
     lengths[at - 1] += interval / 2
     lengths[at] += interval - interval / 2
   }
