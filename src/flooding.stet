@@ -1,9 +1,17 @@
-// Finds the floods in a record. Both methods share one list of them.
+// Finds the floods in a record, and measures each by both methods, which share one list of them.
 import ./conversion { Conversion }
-import ./totals
+import ./marked { Marked }
+import ./periods { is_peak_of }
+import ./totals { Microlitres, Peak, Sample }
 import ./units { Flow }
 
 pub data Rules { threshold: Flow, apart: Duration, max_gap: Duration }
+
+pub data Figures { peak: Peak, excess: Marked<Microlitres> }
+pub data Flood { start: Moment, end: Moment, is_partial: Bool, older: Figures, newer: Figures }
+
+// The floods in order of time, and the time that the whole record covers.
+pub data History { floods: List<Flood>, covered: Duration }
 
 // The positions in the record of a flood's first and last readings.
 data Extent { first: Size, last: Size }
@@ -69,4 +77,68 @@ fn extents(record: [Conversion], rules: Rules) -> List<Extent> {
   }
 
   found
+}
+
+// The crest may have been in a gap, or beyond an end of the record.
+fn may_miss_crest(extent: Extent, record: [Conversion], max_gap: Duration) -> Bool {
+  require extent.first <= extent.last < record.size
+  claim result
+    == (extent.first == 0
+      or extent.last == record.size - 1
+      or any at in extent.first..=extent.last + 1 {
+        record[at].reading.time.micros() - record[at - 1].reading.time.micros() > max_gap.micros()
+      })
+
+  if extent.first == 0 or extent.last == record.size - 1 { return true }
+
+  for at in extent.first..=extent.last + 1 {
+    if totals.is_gap(record[at].reading.time - record[at - 1].reading.time, max_gap) { return true }
+  }
+
+  false
+}
+
+// Its times, its peaks and its marks come from all of its own readings and no others.
+spec fn is_flood_of(flood: Flood, own: [Conversion]) -> Bool {
+  own.size > 0
+    and flood.start == own[0].reading.time
+    and flood.end == own[own.size - 1].reading.time
+    and is_peak_of(flood.older.peak, own, one => one.old_flow, one => one.is_old_above_table)
+    and is_peak_of(flood.newer.peak, own, one => one.new_flow, one => one.is_new_above_table)
+    and flood.older.excess.is_estimate == own.any(one => one.old_flow.is_estimate)
+    and flood.newer.excess.is_estimate == own.any(one => one.new_flow.is_estimate)
+}
+
+fn flood_of(own: [Conversion], spans: [Duration], threshold: Flow, is_partial: Bool) -> Flood {
+  require own.size > 0, spans.size == own.size
+  claim is_flood_of(result, own) and result.is_partial == is_partial
+
+  Flood {
+    start: own[0].reading.time,
+    end: own[own.size - 1].reading.time,
+    is_partial,
+    older: figures_of(periods.old_samples(own, spans), threshold),
+    newer: figures_of(periods.new_samples(own, spans), threshold),
+  }
+}
+
+fn figures_of(samples: [Sample], threshold: Flow) -> Figures {
+  Figures { peak: totals.peak(samples), excess: totals.excess(samples, threshold) }
+}
+
+pub fn history(record: [Conversion], rules: Rules) -> History {
+  claim result.floods.size == extents(record, rules).size
+  claim every at, extent in extents(record, rules) {
+    is_flood_of(result.floods[at], record[extent.first..extent.last + 1])
+      and result.floods[at].is_partial == may_miss_crest(extent, record, rules.max_gap)
+  }
+
+  spans = totals.spans(record.map(converted => converted.reading.time), rules.max_gap)
+  floods = extents(record, rules).map(extent => {
+    (start, end) = (extent.first, extent.last + 1)
+    is_partial = may_miss_crest(extent, record, rules.max_gap)
+    flood_of(record[start..end], spans[start..end], rules.threshold, is_partial)
+  })
+
+  History { floods, covered: totals.covered(spans) }
 }

@@ -30,3 +30,33 @@ test "high neighbours are one flood however far apart, unless there's a gap betw
   expect positions([(0, 60, 60), (2, 60, 60), (5, 60, 60)], rules) == [(0, 1), (2, 2)]
   expect positions([(0, 60, 60), (1, 1, 1), (2, 60, 60)], rules) == [(0, 0), (2, 2)]
 }
+
+test "a flood is partial at an end of the record, or with a gap before, in or after it" {
+  (hours, expected) =
+    each(([0, 2, 4, 6], false), ([0, 3, 4, 6], true), ([0, 1, 4, 6], true), ([0, 2, 3, 6], true))
+
+  record = record_of([(hours[0], 1, 1), (hours[1], 60, 60), (hours[2], 60, 60), (hours[3], 1, 1)])
+  expect history(record, usual).floods.map(flood => flood.is_partial) == [expected]
+  expect history(record[1..], usual).floods.map(flood => flood.is_partial) == [true]
+  expect history(record[..3], usual).floods.map(flood => flood.is_partial) == [true]
+}
+
+test "each method has its own peak and excess, and an end reading counts for all of its time" {
+  record = record_of([(0, 1, 1), (2, 60, 51), (3, 1, 1), (4, 40, 70), (5, 1, 1), (9, 1, 1)])
+  History { floods, covered } = history(record, usual)
+  [flood] = floods else panic("there's one flood")
+  expect covered == 5h
+  expect (flood.start, flood.end) == (hour(2), hour(4))
+  expect (flood.older.peak.time, flood.newer.peak.time) == (hour(2), hour(4))
+  expect flood.older.excess.value == 10 * 5400 * 1_000_000_000
+  expect flood.newer.excess.value == (5400 + 20 * 3600) * 1_000_000_000
+}
+
+test "an estimate in a dip marks that method's excess, and one outside the flood marks nothing" {
+  var record = record_of([(0, 1, 1), (1, 60, 60), (2, 1, 1), (3, 60, 60), (4, 1, 1)])
+  at = each(0, 2, 4)
+  record[at].new_flow.is_estimate = true
+  flood = history(record, usual).floods[0]
+  expect flood.newer.excess.is_estimate == (at == 2)
+  expect not flood.older.excess.is_estimate and not flood.newer.peak.flow.is_estimate
+}

@@ -21,22 +21,30 @@ fn water_year(moment: Moment) -> Int {
   Int(date.year) + if date.month >= first_month { 1 } else { 0 }
 }
 
-// A volume is an estimate just when one of its readings is. The peak is the greatest flow, at a
-// time when it was reached, and is an estimate just when a reading that reached it is, or any
-// reading was above its table.
+// The peak is the greatest flow, at a time when it was reached, and is an estimate just when a
+// reading that reached it is, or any reading was above its table.
+pub spec fn is_peak_of(
+  peak: Peak,
+  record: [Conversion],
+  flow: fn(Conversion) -> Marked<Flow>,
+  is_above_table: fn(Conversion) -> Bool,
+) -> Bool {
+  record.all(one => flow(one).value <= peak.flow.value)
+    and record.any(one => flow(one).value == peak.flow.value and one.reading.time == peak.time)
+    and peak.flow.is_estimate
+      == (record.any(one => flow(one).value == peak.flow.value and flow(one).is_estimate)
+        or record.any(one => is_above_table(one)))
+}
+
+// A volume is an estimate just when one of its readings is.
 spec fn is_summary_of(
   summary: Summary,
   record: [Conversion],
   flow: fn(Conversion) -> Marked<Flow>,
   is_above_table: fn(Conversion) -> Bool,
 ) -> Bool {
-  Summary { peak, volume } = summary
-  volume.is_estimate == record.any(one => flow(one).is_estimate)
-    and record.all(one => flow(one).value <= peak.flow.value)
-    and record.any(one => flow(one).value == peak.flow.value and one.reading.time == peak.time)
-    and peak.flow.is_estimate
-      == (record.any(one => flow(one).value == peak.flow.value and flow(one).is_estimate)
-        or record.any(one => is_above_table(one)))
+  summary.volume.is_estimate == record.any(one => flow(one).is_estimate)
+    and is_peak_of(summary.peak, record, flow, is_above_table)
 }
 
 spec fn is_period_of(period: Period, record: [Conversion]) -> Bool {
@@ -48,26 +56,29 @@ fn period_of(record: [Conversion], spans: [Duration]) -> Period {
   require record.size > 0, spans.size == record.size
   claim is_period_of(result, record)
 
-  var older = List<Sample>(), newer = List<Sample>(), covered = 0s
-  for at, converted in record {
-    older.push(Sample {
-      time: converted.reading.time,
-      flow: converted.old_flow,
-      is_above_table: converted.is_old_above_table,
-      span: spans[at],
-    })
-
-    newer.push(Sample {
-      time: converted.reading.time,
-      flow: converted.new_flow,
-      is_above_table: converted.is_new_above_table,
-      span: spans[at],
-    })
-
-    covered += spans[at]
+  Period {
+    covered: totals.covered(spans),
+    older: summary_of(old_samples(record, spans)),
+    newer: summary_of(new_samples(record, spans)),
   }
+}
 
-  Period { covered, older: summary_of(older), newer: summary_of(newer) }
+pub fn old_samples(record: [Conversion], spans: [Duration]) -> List<Sample> {
+  List.filled_by(record.size, at => Sample {
+    time: record[at].reading.time,
+    flow: record[at].old_flow,
+    is_above_table: record[at].is_old_above_table,
+    span: spans[at],
+  })
+}
+
+pub fn new_samples(record: [Conversion], spans: [Duration]) -> List<Sample> {
+  List.filled_by(record.size, at => Sample {
+    time: record[at].reading.time,
+    flow: record[at].new_flow,
+    is_above_table: record[at].is_new_above_table,
+    span: spans[at],
+  })
 }
 
 fn summary_of(samples: [Sample]) -> Summary {

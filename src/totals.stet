@@ -1,4 +1,4 @@
-// The peak and the volume of a run of flows.
+// The peak, the volume and the excess of a run of flows.
 import ./marked { Marked }
 import ./units { Flow }
 
@@ -46,11 +46,30 @@ pub fn spans(times: [Moment], max_gap: Duration) -> List<Duration> {
   lengths
 }
 
+// The time that some readings stand for together.
+pub fn covered(lengths: [Duration]) -> Duration {
+  var total = 0s
+  for length in lengths { total += length }
+  total
+}
+
 pub fn volume(samples: [Sample]) -> Marked<Microlitres> {
   claim result.is_estimate == samples.any(sample => sample.flow.is_estimate)
 
   Marked {
     value: samples.sum(sample => i128(sample.flow.value.units) * sample.span.micros()),
+    is_estimate: samples.any(sample => sample.flow.is_estimate),
+  }
+}
+
+// The water above the threshold. Any estimate marks it, even one that adds nothing.
+pub fn excess(samples: [Sample], threshold: Flow) -> Marked<Microlitres> {
+  claim result.is_estimate == samples.any(sample => sample.flow.is_estimate)
+
+  Marked {
+    value: samples.sum(sample => {
+      i128(max(sample.flow.value.units - threshold.units, 0)) * sample.span.micros()
+    }),
     is_estimate: samples.any(sample => sample.flow.is_estimate),
   }
 }

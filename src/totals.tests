@@ -42,6 +42,13 @@ test "one estimate marks the volume, even an estimate of no flow" {
     == Marked { value: 3600 * 1_000_000_000, is_estimate: true }
 }
 
+test "the excess is the water over the threshold, and an estimate under it marks it too" {
+  expect excess(hourly([(7, false), (5, false), (6, false)]), 5)
+    == Marked { value: 3 * 3600 * 1_000_000_000, is_estimate: false }
+  expect excess(hourly([(7, false), (1, true)]), 5)
+    == Marked { value: 2 * 3600 * 1_000_000_000, is_estimate: true }
+}
+
 test "with no water above the table, a peak is an estimate only if a reading that reached it is" {
   expect peak(hourly([(1, true), (5, false), (2, true)]))
     == Peak { time: hour(1), flow: Marked { value: 5, is_estimate: false } }
