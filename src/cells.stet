@@ -20,7 +20,7 @@ pub fn flow(marked_flow: Marked<Flow>) -> Text {
 pub fn volume(marked_volume: Marked<Microlitres>) -> Text {
   claim has_mark(result) == marked_volume.is_estimate
 
-  cubic_metres = marked_volume.value.div_round(1_000_000_000, :half_up) else panic("it's smaller")
+  cubic_metres = totals.cubic_metres(marked_volume.value)
   with_mark(cubic_metres.text().with_commas(), marked_volume.is_estimate)
 }
 

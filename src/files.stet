@@ -11,10 +11,12 @@ pub data BadFile { message: LogLine }
 data ReadingLine { time: Moment, height: Height }
 data RatingLine { from: time.Date, height: Height, flow: Flow }
 data CorrectionLine { begins: time.Date, complete: time.Date, shift: Shift }
+data FlowLine { flow: Flow }
 
 ReadingLine is csv.Csv
 RatingLine is csv.Csv
 CorrectionLine is csv.Csv
+FlowLine is csv.Csv
 
 const cell_ends = ascii_set(",\n")
 
@@ -62,6 +64,13 @@ fn each_record<T: csv.Csv + Owned>(text: Str, handle: fn(T, Size) fails BadFile)
       }
     }
   }
+}
+
+// Reads a flow as a table's cell. `Decimal.read` would also accept forms such as 5e1.
+pub fn parse_flow(text: Str) -> Flow? {
+  if text.has('"') { return none }
+  lines = csv.decode<FlowLine>("flow\n\"{text}\"", ',') catch _ { return none }
+  lines.first()?.flow
 }
 
 // The lines that share a date are one table.

@@ -198,3 +198,17 @@ test "a note in quotes may have commas, quotes, dates and several lines" {
   text = with_notes(three_readings, each(0, 1, 2), List.filled(4, "\"{note}\""))
   expect parse_readings(text) == parse_readings(three_readings)
 }
+
+test "a lone flow is read just as a table's is" {
+  for text in [
+    "50", "+.5", "5.", " 50", "5e1", "5E-01", "1.0001", "1.0000", "-1", "100000001", "",
+  ] {
+    tables = parse_tables("from,height,flow\n2000-01-01,1,0.001\n2000-01-01,2,{text}") catch _ {
+      []
+    }
+
+    expect parse_flow(text) == tables.first().map(table => table.rows[1].flow)
+  }
+
+  expect parse_flow(each("5,0", "5\n6", "5\"\n\"6")) is none
+}

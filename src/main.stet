@@ -6,10 +6,13 @@ import time
 import ./conversion { Conversion }
 import ./corrections { Schedule }
 import ./files
+import ./flooding { Rules }
 import ./listing
 import ./made_up { River }
 import ./rating { Table }
+import ./recurrence
 import ./report { Top }
+import ./units { Flow }
 
 // Converts gauge heights to river flows, by the district's old method and by the new one.
 data Options { command: Command }
@@ -17,6 +20,7 @@ data Options { command: Command }
 type Command =
   | convert(Inputs)   // print each reading's old and new flow, as CSV
   | compare(Compare)  // report on peaks, volumes and the largest differences
+  | floods(Floods)    // list every flood, with its rank and return period, as CSV
   | make_up(MakeUp)   // print made-up gauge readings, as CSV
 
 data Inputs {
@@ -31,6 +35,28 @@ data Compare {
   top: Top = 5,             // how many of the largest differences to list
 }
 
+data Floods {
+  inputs: Inputs,
+  threshold: Threshold,     // the least flow that is a flood, in m3/s
+  apart: Duration = 120h,   // high readings that are no further apart are one flood
+  max_gap: Duration = 48h,  // a longer time between readings is a gap in the record
+}
+
+data Threshold { flow: Flow }
+
+Threshold is Shown {
+  fn text(self) -> Text { @flow.text() }
+}
+
+Threshold is FromText {
+  misfit = "has to be a flow from 0.001 to 100000000, with at most three places"
+
+  fn read(text: Str) -> Threshold? {
+    flow = try files.parse_flow(text)
+    if flow > 0 { Threshold { flow } } else { none }
+  }
+}
+
 data MakeUp {
   from: time.Date,          // the first day
   to: time.Date,            // the last day
@@ -42,6 +68,7 @@ type Interval = Duration where it > 0s, "has to be more than zero"
 
 Options is cli.Cli { command as "COMMAND" }
 Inputs is cli.Cli { ratings as "RATINGS", readings as "READINGS" }
+Floods is cli.Cli { threshold as "--threshold FLOW" }
 
 // Each case holds the message for the user.
 type Failure = bad_data(Text) | read_failed(Text) | write_failed(Text)
@@ -84,6 +111,21 @@ fn print_report(options: Compare) {
   io.with_stdout(add => add(report.text(tables, conversions, options.max_gap, options.top)))
 }
 
+fn print_floods(options: Floods) {
+  (_, conversions) = recalculate(options.inputs)
+  rules = Rules {
+    threshold: options.threshold.flow,
+    apart: options.apart,
+    max_gap: options.max_gap,
+  }
+
+  listed = recurrence.rank_floods(flooding.history(conversions, rules), rules.threshold)
+  io.with_stdout(add => {
+    add(listing.flood_header)
+    for ranked in listed { add(listing.flood_line(ranked)) }
+  })
+}
+
 fn print_made_up(options: MakeUp) {
   var now = options.from.start_of_day()
   end = options.to.start_of_day() + 24h
@@ -102,6 +144,7 @@ fn run(command: Command) {
     match command {
       :convert(inputs) => print_conversions(inputs)
       :compare(options) => print_report(options)
+      :floods(options) => print_floods(options)
       :make_up(options) => print_made_up(options)
     }
   } catch io.Error(e) {

@@ -94,7 +94,7 @@ test "a reader that goes away ends the tool with 141" with scenarios {
 // Changes one byte of one file, or cuts the file off there.
 test "damaged input is used or refused" (position: u16, new_byte: u8?) with scenarios {
   (name, text) = each(("ratings", ratings), ("shifts", shifts), ("readings", readings))
-  command = each("convert", "compare")
+  command = each("convert", "compare", "floods --threshold 50")
   var damaged = copy text.bytes
   at = Int(position) % damaged.size
   if new_byte is some(byte) { damaged[at] = byte } else { damaged.truncate(at) }
@@ -525,5 +525,251 @@ test "the new peak is marked for water above the table as read or as corrected" 
     write_file("shifts", changes)
     expect run_command("compare ratings - --corrections shifts", input)
       == CommandResult { stdout: expected }
+  })
+}
+
+const flood_header = """
+  start,end,cover,old_time,old_peak,old_basis,old_rank,old_years,old_excess,old_excess_basis,new_time,new_peak,new_basis,new_rank,new_years,new_excess,new_excess_basis
+
+  """
+
+const square_law = """
+  from,height,flow
+  2000-10-01,1,10
+  2000-10-01,2,40
+  2000-10-01,4,160
+  """
+
+fn expect_floods(options: Str, input: Str, lines: Str, rows: Str = square_law, changes: Str = "") {
+  with_tool(() => {
+    write_file("ratings", rows)
+    write_file("shifts", changes)
+    expect run_command("floods ratings - {options}", input)
+      == CommandResult { stdout: "{flood_header}{lines}" }
+  })
+}
+
+test "by default, high readings 120 hours apart are one flood, and no further" with scenarios {
+  input = """
+    time,height
+    2001-01-01T00:00:00Z,1
+    2001-01-02T00:00:00Z,3
+    2001-01-03T00:00:00Z,1
+    2001-01-04T00:00:00Z,1
+    2001-01-05T00:00:00Z,1
+    2001-01-06T00:00:00Z,1
+    2001-01-07T00:00:00Z,4
+    2001-01-08T00:00:00Z,1
+    2001-01-09T00:00:00Z,1
+    2001-01-10T00:00:00Z,1
+    2001-01-11T00:00:00Z,1
+    2001-01-12T00:00:01Z,3.5
+    2001-01-13T00:00:00Z,1
+    """
+  expected = """
+    2001-01-02T00:00:00Z,2001-01-07T00:00:00Z,whole,2001-01-07T00:00:00Z,160.000,table,1,0.03,13824000,table,2001-01-07T00:00:00Z,160.000,table,1,0.03,12960000,table
+    2001-01-12T00:00:01Z,2001-01-12T00:00:01Z,whole,2001-01-12T00:00:01Z,130.000,table,2,0.02,6912000,table,2001-01-12T00:00:01Z,122.500,table,2,0.02,6264000,table
+
+    """
+  expect_floods("--threshold 50", input, expected)
+}
+
+test "each method ranks the floods that reach the threshold by its own flows" with scenarios {
+  changes = """
+    begins,complete,shift
+    2002-10-01,2003-01-01,0.5
+    """
+  input = """
+    time,height
+    2001-01-01T00:00:00Z,1
+    2001-02-01T00:00:00Z,3.2
+    2001-03-01T00:00:00Z,1
+    2002-02-01T00:00:00Z,2.2
+    2002-03-01T00:00:00Z,1
+    2003-02-01T00:00:00Z,3
+    2003-03-01T00:00:00Z,1
+    2004-02-01T00:00:00Z,2
+    2004-03-01T00:00:00Z,1
+    2005-01-01T00:00:00Z,1
+    """
+  expected = """
+    2003-02-01T00:00:00Z,2003-02-01T00:00:00Z,whole,2003-02-01T00:00:00Z,100.000,table,2,2.00,788400000,table,2003-02-01T00:00:00Z,122.500,table,1,4.00,1143180000,table
+    2001-02-01T00:00:00Z,2001-02-01T00:00:00Z,whole,2001-02-01T00:00:00Z,112.000,table,1,4.00,158025600,table,2001-02-01T00:00:00Z,102.400,table,2,2.00,133557120,table
+    2004-02-01T00:00:00Z,2004-02-01T00:00:00Z,whole,2004-02-01T00:00:00Z,40.000,table,,,0,table,2004-02-01T00:00:00Z,62.500,table,3,1.33,197640000,table
+    2002-02-01T00:00:00Z,2002-02-01T00:00:00Z,whole,2002-02-01T00:00:00Z,52.000,table,3,1.33,31536000,table,2002-02-01T00:00:00Z,48.400,table,,,0,table
+
+    """
+  expect_floods(
+    "--corrections shifts --threshold 50 --max-gap 9000h",
+    input,
+    expected,
+    changes: changes,
+  )
+}
+
+test "equal floods share a rank, and one that just reaches the threshold counts" with scenarios {
+  input = """
+    time,height
+    2001-01-01T00:00:00Z,1
+    2001-04-11T00:00:00Z,2
+    2001-07-20T00:00:00Z,1
+    2001-10-28T00:00:00Z,4
+    2002-02-05T00:00:00Z,4
+    2002-05-16T00:00:00Z,1
+    2002-08-24T00:00:00Z,3
+    2002-12-02T00:00:00Z,1
+    2003-03-12T00:00:00Z,4
+    2003-06-20T00:00:00Z,1
+    2003-09-28T00:00:00Z,1.999
+    2004-01-06T00:00:00Z,1
+    """
+  expected = """
+    2001-10-28T00:00:00Z,2002-02-05T00:00:00Z,whole,2001-10-28T00:00:00Z,160.000,table,1,1.51,2073600000,table,2001-10-28T00:00:00Z,160.000,table,1,1.51,2073600000,table
+    2003-03-12T00:00:00Z,2003-03-12T00:00:00Z,whole,2003-03-12T00:00:00Z,160.000,table,1,1.51,1036800000,table,2003-03-12T00:00:00Z,160.000,table,1,1.51,1036800000,table
+    2002-08-24T00:00:00Z,2002-08-24T00:00:00Z,whole,2002-08-24T00:00:00Z,100.000,table,3,1.00,518400000,table,2002-08-24T00:00:00Z,90.000,table,3,1.00,432000000,table
+    2001-04-11T00:00:00Z,2001-04-11T00:00:00Z,whole,2001-04-11T00:00:00Z,40.000,table,4,0.75,0,table,2001-04-11T00:00:00Z,40.000,table,4,0.75,0,table
+
+    """
+  expect_floods("--threshold 40 --max-gap 2400h", input, expected)
+}
+
+test "a flood beside a gap or at an end of the record is partial" with scenarios {
+  input = """
+    time,height
+    2001-01-01T00:00:00Z,3.9
+    2001-01-02T00:00:00Z,1
+    2001-01-10T00:00:00Z,1
+    2001-01-11T00:00:00Z,3.8
+    2001-01-14T00:00:00Z,3
+    2001-01-15T00:00:00Z,1
+    2001-02-01T00:00:00Z,1
+    2001-02-03T00:00:00Z,3.7
+    2001-02-05T00:00:00Z,1
+    2001-03-01T00:00:00Z,3.6
+    2001-03-02T00:00:00Z,1
+    2001-03-31T00:00:00Z,1
+    2001-04-01T00:00:00Z,3.5
+    2001-04-03T00:00:01Z,1
+    2001-04-30T00:00:00Z,1
+    2001-05-01T00:00:00Z,3.4
+    """
+  expected = """
+    2001-01-01T00:00:00Z,2001-01-01T00:00:00Z,partial,2001-01-01T00:00:00Z,154.000,table,1,0.03,4492800,table,2001-01-01T00:00:00Z,152.100,table,1,0.03,4410720,table
+    2001-01-11T00:00:00Z,2001-01-14T00:00:00Z,partial,2001-01-11T00:00:00Z,148.000,table,2,0.01,6393600,table,2001-01-11T00:00:00Z,144.400,table,2,0.01,5806080,table
+    2001-02-03T00:00:00Z,2001-02-03T00:00:00Z,whole,2001-02-03T00:00:00Z,142.000,table,3,0.01,15897600,table,2001-02-03T00:00:00Z,136.900,table,3,0.01,15016320,table
+    2001-03-01T00:00:00Z,2001-03-01T00:00:00Z,partial,2001-03-01T00:00:00Z,136.000,table,4,0.01,3715200,table,2001-03-01T00:00:00Z,129.600,table,4,0.01,3438720,table
+    2001-04-01T00:00:00Z,2001-04-01T00:00:00Z,partial,2001-04-01T00:00:00Z,130.000,table,5,0.01,3456000,table,2001-04-01T00:00:00Z,122.500,table,5,0.01,3132000,table
+    2001-05-01T00:00:00Z,2001-05-01T00:00:00Z,partial,2001-05-01T00:00:00Z,124.000,table,6,0.00,3196800,table,2001-05-01T00:00:00Z,115.600,table,6,0.00,2833920,table
+
+    """
+  expect_floods("--threshold 50", input, expected)
+}
+
+test "a flood's marks come from its own readings, across a new year and table" with scenarios {
+  rows = """
+    from,height,flow
+    2000-10-01,1,10
+    2000-10-01,2,40
+    2000-10-01,3,90
+    2001-10-01,1,10
+    2001-10-01,2,40
+    2001-10-01,6,360
+    """
+  changes = """
+    begins,complete,shift
+    2002-01-01,2002-01-01,0.2
+    """
+  input = """
+    time,height
+    2001-09-29T00:00:00Z,1
+    2001-09-30T00:00:00Z,4
+    2001-10-01T00:00:00Z,5
+    2001-10-02T00:00:00Z,1
+    2001-11-01T00:00:00Z,1
+    2001-11-02T00:00:00Z,3
+    2001-11-03T00:00:00Z,0.5
+    2001-11-04T00:00:00Z,4
+    2001-11-05T00:00:00Z,1
+    2001-12-01T00:00:00Z,0.5
+    2001-12-02T00:00:00Z,3
+    2001-12-03T00:00:00Z,0.5
+    2002-01-01T00:00:00Z,1
+    2002-01-02T00:00:00Z,5.9
+    2002-01-03T00:00:00Z,1
+    """
+  expected = """
+    2002-01-02T00:00:00Z,2002-01-02T00:00:00Z,whole,2002-01-02T00:00:00Z,352.000,table,1,0.03,26092800,table,2002-01-02T00:00:00Z,372.100,estimate,1,0.03,27829440,estimate
+    2001-09-30T00:00:00Z,2001-10-01T00:00:00Z,whole,2001-10-01T00:00:00Z,280.000,estimate,2,0.02,27648000,estimate,2001-10-01T00:00:00Z,250.000,estimate,2,0.02,26784000,estimate
+    2001-11-02T00:00:00Z,2001-11-04T00:00:00Z,whole,2001-11-04T00:00:00Z,200.000,table,3,0.01,19008000,estimate,2001-11-04T00:00:00Z,160.000,table,3,0.01,12960000,estimate
+    2001-12-02T00:00:00Z,2001-12-02T00:00:00Z,whole,2001-12-02T00:00:00Z,120.000,table,4,0.01,6048000,table,2001-12-02T00:00:00Z,90.000,table,4,0.01,3456000,table
+
+    """
+  expect_floods("--corrections shifts --threshold 50", input, expected, rows, changes)
+}
+
+test "--apart splits floods but not neighbours, and half a cubic metre goes up" with scenarios {
+  input = """
+    time,height
+    2001-01-01T00:00:00Z,1
+    2001-01-02T00:00:00Z,3
+    2001-01-03T00:00:00Z,4
+    2001-01-04T00:00:00Z,1
+    2001-01-05T00:00:00Z,3
+    2001-01-06T00:00:00Z,1
+    2001-02-01T00:00:00Z,1
+    2001-02-01T00:00:01Z,2
+    2001-02-01T00:00:02Z,1
+    """
+  expected = """
+    2001-01-02T00:00:00Z,2001-01-03T00:00:00Z,whole,2001-01-03T00:00:00Z,160.000,table,1,0.01,15984000,table,2001-01-03T00:00:00Z,160.000,table,1,0.01,15120000,table
+    2001-01-05T00:00:00Z,2001-01-05T00:00:00Z,whole,2001-01-05T00:00:00Z,100.000,table,2,0.01,5400000,table,2001-01-05T00:00:00Z,90.000,table,2,0.01,4536000,table
+    2001-02-01T00:00:01Z,2001-02-01T00:00:01Z,whole,2001-02-01T00:00:01Z,40.000,table,3,0.00,3,table,2001-02-01T00:00:01Z,40.000,table,3,0.00,3,table
+
+    """
+  expect_floods("--threshold 37.5 --apart 12h", input, expected)
+}
+
+const one_crest = """
+  time,height
+  2001-01-01T00:00:00Z,1
+  2001-01-02T00:00:00Z,4
+  2001-01-03T00:00:00Z,1
+  """
+
+test "with no floods or no readings, there's just the header" with scenarios {
+  expect_floods("--threshold 160.001", each(one_crest, "time,height\n"), "")
+}
+
+test "--threshold is needed, above zero, and written as a table's flows are" with scenarios {
+  with_tool(() => {
+    write_file("ratings", square_law)
+    for flow in ["0", "-1", "0.0001", "50.0001", "5e1", "1,000", "100000000.001", "nan", ""] {
+      outcome = run_command("floods ratings - --threshold={flow}", input: one_crest)
+      expect outcome.exit_code == 2 and outcome.stdout.is_empty()
+      expect outcome.stderr.contains("threshold")
+    }
+
+    for flow in ["0.001", ".5", "5.", "+50", "050", "50.0000", "100000000"] {
+      expect run_command("floods ratings - --threshold {flow}", input: one_crest).exit_code == 0
+    }
+
+    expect run_command("floods ratings -", input: one_crest).exit_code == 2
+    expect run_command("floods ratings - --threshold 1 --apart=-1h", input: one_crest).exit_code
+      == 2
+  })
+}
+
+test "floods refuses what convert does, in the same words" with scenarios {
+  (operands, input) = each(
+    ("readings readings", ""),
+    ("ratings x", ""),
+    ("ratings readings --corrections ratings", ""),
+    ("ratings -", "time,height\n1999-12-31T23:59:59Z,1"),
+    ("ratings -", "{readings}\n2003-01-01T00:00:00Z,9999"),
+  )
+
+  with_tool(() => {
+    outcome = run_command("floods {operands} --threshold 1", input)
+    expect outcome.exit_code != 0 and outcome == run_command("convert {operands}", input)
   })
 }

@@ -10,6 +10,11 @@ pub data Peak { time: Moment, flow: Marked<Flow> }
 // A litre a second for a microsecond is a microlitre, so volumes add up with no rounding.
 pub type Microlitres = i128
 
+// To the nearest, with a half going up.
+pub fn cubic_metres(water: Microlitres) -> i128 {
+  water.div_round(1_000_000_000, :half_up) else panic("it's smaller")
+}
+
 // The microseconds that count between the reading at `at` and the one before.
 spec fn bridged_before(times: [Moment], at: Int, max_gap: Duration) -> Int {
   if not (0 < at < times.size) { return 0 }

@@ -20,7 +20,7 @@ grep -q 'no such file or folder' err
 
 # Output that's lost to a full disk mustn't pass for success.
 if [ -c /dev/full ]; then
-  for command in convert compare; do
+  for command in convert compare 'floods --threshold 50'; do
     code=0
     "$PROGRAM" $command ratings.csv readings.csv > /dev/full 2> err || code=$?
     test "$code" = 3
