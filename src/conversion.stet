@@ -25,6 +25,11 @@ pub data Conversion {
   is_new_above_table: Bool,  // the height either as read or as corrected
 }
 
+pub spec fn is_marked_if_above(conversion: Conversion) -> Bool {
+  (conversion.old_flow.is_estimate or not conversion.is_old_above_table)
+    and (conversion.new_flow.is_estimate or not conversion.is_new_above_table)
+}
+
 pub type Unconvertible = no_table(Reading) | too_high(Reading)
 
 Unconvertible is Shown {

@@ -56,7 +56,6 @@ fn extents(record: [Conversion], rules: Rules) -> List<Extent> {
     not is_same_flood(record, result[at - 1].last, result[at].first, rules)
   }
 
-  // Every high reading is in a flood, and no two floods overlap, so it's in exactly one.
   claim every at, converted in record {
     if is_high(converted, rules.threshold) { result.any(one => one.first <= at <= one.last) }
   }
@@ -126,19 +125,68 @@ fn figures_of(samples: [Sample], threshold: Flow) -> Figures {
   Figures { peak: totals.peak(samples), excess: totals.excess(samples, threshold) }
 }
 
+spec fn is_during(flood: Flood, one: Conversion) -> Bool {
+  flood.start <= one.reading.time <= flood.end
+}
+
+// A flood that rose above its table never has an unmarked peak or excess by that method.
+spec fn is_marked_for_high_water(flood: Flood, record: [Conversion]) -> Bool {
+  Flood { older, newer, .. } = flood
+  every one in record {
+    if is_during(flood, one) {
+      (not one.is_old_above_table or (older.peak.flow.is_estimate and older.excess.is_estimate))
+        and (not one.is_new_above_table
+          or (newer.peak.flow.is_estimate and newer.excess.is_estimate))
+    }
+  }
+}
+
 pub fn history(record: [Conversion], rules: Rules) -> History {
+  proved require conversion.is_in_order(record.map(converted => converted.reading))
+  proved require every one in record { conversion.is_marked_if_above(one) }
   claim result.floods.size == extents(record, rules).size
   claim every at, extent in extents(record, rules) {
     is_flood_of(result.floods[at], record[extent.first..extent.last + 1])
       and result.floods[at].is_partial == may_miss_crest(extent, record, rules.max_gap)
   }
 
+  // Every high reading is in a flood, and no two floods overlap, so it's in exactly one.
+  claim every one in record {
+    if is_high(one, rules.threshold) { result.floods.any(flood => is_during(flood, one)) }
+  }
+
+  claim every i in 0..result.floods.size {
+    every j in i + 1..result.floods.size { result.floods[i].end < result.floods[j].start }
+  }
+
+  claim every flood in result.floods { is_marked_for_high_water(flood, record) }
+
   spans = totals.spans(record.map(converted => converted.reading.time), rules.max_gap)
-  floods = extents(record, rules).map(extent => {
+  found = extents(record, rules)
+  floods = found.map(extent => {
     (start, end) = (extent.first, extent.last + 1)
     is_partial = may_miss_crest(extent, record, rules.max_gap)
     flood_of(record[start..end], spans[start..end], rules.threshold, is_partial)
   })
 
+  prove every at, flood in floods {
+    flood.start == record[found[at].first].reading.time
+      and flood.end == record[found[at].last].reading.time
+  }
+
+  prove every at, flood in floods { is_marked_for_high_water(flood, record) } by {
+    high_water_marks_a_flood(flood, found[at], record)
+  }
+
   History { floods, covered: totals.covered(spans) }
+}
+
+proof fn high_water_marks_a_flood(flood: Flood, extent: Extent, record: [Conversion]) {
+  require conversion.is_in_order(record.map(converted => converted.reading))
+  require every one in record { conversion.is_marked_if_above(one) }
+  require extent.first <= extent.last < record.size
+  require is_flood_of(flood, record[extent.first..extent.last + 1])
+  claim is_marked_for_high_water(flood, record)
+
+  prove every at, one in record { is_during(flood, one) == (extent.first <= at <= extent.last) }
 }

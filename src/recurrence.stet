@@ -89,8 +89,17 @@ fn standings(peaks: [Flow], covered: Duration, threshold: Flow) -> List<Standing
 
 // Lists the biggest new peak first, and the earlier flood first among equals.
 pub fn rank_floods(history: History, threshold: Flow) -> List<RankedFlood> {
+  proved require every i in 0..history.floods.size {
+    every j in i + 1..history.floods.size { history.floods[i].start < history.floods[j].start }
+  }
+
   claim is_permutation(result.map(ranked => ranked.flood), history.floods)
-  claim every at in 1..result.size { new_peak(result[at - 1].flood) >= new_peak(result[at].flood) }
+  claim every at in 1..result.size {
+    (above, below) = (result[at - 1].flood, result[at].flood)
+    new_peak(above) > new_peak(below)
+      or (new_peak(above) == new_peak(below) and above.start < below.start)
+  }
+
   claim every ranked in result {
     floods = result.map(other => other.flood)
     is_standing_of(
