@@ -188,5 +188,6 @@ proof fn high_water_marks_a_flood(flood: Flood, extent: Extent, record: [Convers
   require is_flood_of(flood, record[extent.first..extent.last + 1])
   claim is_marked_for_high_water(flood, record)
 
+  // The record is in order, so the readings during the flood are just its own.
   prove every at, one in record { is_during(flood, one) == (extent.first <= at <= extent.last) }
 }

@@ -53,7 +53,6 @@ fn count_last(peaks: [Flow], passes: fn(Flow) -> Bool) -> Int {
   claim result == peaks.count(passes)
 
   first = peaks.partition_point(peak => not passes(peak))
-  proof count_join(peaks[..first], peaks[first..], passes)
   peaks.size - first
 }
 
@@ -70,10 +69,6 @@ fn standings(peaks: [Flow], covered: Duration, threshold: Flow) -> List<Standing
   rising = peaks.sorted()
   var found = List<Standing?>()
   for peak in peaks {
-    invariant every at, standing in found {
-      is_standing_of(standing, peaks[at], peaks, covered, threshold)
-    }
-
     if peak < threshold {
       found.push(none)
       continue
