@@ -36,9 +36,41 @@ flood may really have been the greatest. The peaks begin like this:
        5    4  down 1  2007  2007-04-02   654.701 e  2007-04-02    728.693 e  +11.3% e
        6    6          2018  2018-01-16   593.745    2018-01-16    584.978     -1.5%
 
+`floods` lists every flood as CSV, and not just one a year, with the biggest new peak first:
+
+    out/riverflow floods example/ratings.csv out/readings.csv --corrections example/corrections.csv \
+      --threshold 200
+
+That finds 30 floods. The fifth biggest isn't in the report above, since it was 1997's second:
+
+    start,end,cover,old_time,old_peak,old_basis,old_rank,old_years,old_excess,old_excess_basis,new_time,new_peak,new_basis,new_rank,new_years,new_excess,new_excess_basis
+    2011-01-12T20:00:00Z,2011-01-16T07:00:00Z,whole,2011-01-13T11:00:00Z,802.311,estimate,1,30.00,97171517,estimate,2011-01-13T11:00:00Z,1064.173,estimate,1,30.00,127485108,estimate
+    2001-02-05T03:00:00Z,2001-02-08T22:00:00Z,whole,2001-02-05T18:00:00Z,696.340,estimate,2,15.00,95727024,estimate,2001-02-05T18:00:00Z,952.432,estimate,2,15.00,125760175,estimate
+    1996-11-19T15:00:00Z,1996-11-22T20:00:00Z,whole,1996-11-20T06:00:00Z,695.980,estimate,3,10.00,78585336,estimate,1996-11-20T06:00:00Z,926.849,estimate,3,10.00,98723192,estimate
+    2004-01-04T00:00:00Z,2004-01-07T02:00:00Z,whole,2004-01-04T15:00:00Z,648.280,estimate,5,6.00,68508720,estimate,2004-01-04T15:00:00Z,770.334,estimate,4,7.50,72533858,estimate
+    1997-04-10T13:00:00Z,1997-04-13T11:00:00Z,whole,1997-04-11T03:00:00Z,608.140,estimate,6,5.00,59738832,estimate,1997-04-11T03:00:00Z,740.481,estimate,5,6.00,68909134,estimate
+
+A reading is high if its flow by either method is at least `--threshold`. High readings are one flood
+while they're at most `--apart` apart (120h by default), or are neighbours with no gap between them. A
+gap is a time between readings that's longer than `--max-gap` (48h).
+
+| Column | |
+|-|-|
+| `start`, `end` | The flood's first and last high readings. |
+| `cover` | `partial` if the crest may have been missed, in a gap or beyond an end of the record. |
+| `time`, `peak`, `basis` | The greatest flow, when it was first reached, and `estimate` if it's marked as a year's peak would be. |
+| `rank` | 1 for the biggest peak by that method. It's empty, as `years` is, if that peak is under the threshold. |
+| `years` | The return period: the years that the record covers, without its gaps, divided by the number of floods at least as big. |
+| `excess`, `excess_basis` | The water above the threshold in m3, and `estimate` if any of the flood's readings is one. |
+
+**A return period only counts the past record, and is as uncertain as the estimated peaks behind it.**
+It isn't a forecast: the biggest flood in 30 years gets 30.00, however rare it really is. It has no mark
+of its own, and even that of a peak within the table depends on the estimates that rank above it.
+
 Each command has `--help`. The exit code is 1 for bad data, 2 for a wrong command line or a file
 that can't be read, and 3 if output was lost, or 141 if it was to a closed pipe.
-A million readings take a second or two, and up to 135 MB.
+A million readings take a second or two, and up to 110 MB. If each is a flood of its own, `floods`
+takes about four seconds and 350 MB.
 
 ## The files
 They're CSV with a header. Heights and shifts are in metres and flows in m3/s, to three places.
@@ -78,6 +110,20 @@ These hold for all tables, corrections and readings. The proofs don't rule out a
 - By either method, one year ranks above another just when its peak is bigger. The rows of peaks
   have every year once, in order of new rank, each with its own two ranks and two dates.
 
+**Floods**
+- Every high reading is in exactly one flood, and no two floods overlap. A flood begins and ends with
+  a high reading, and two high readings in a row share a flood just when the rule above says so.
+- A flood is partial just when it holds the record's first or last reading, or there's a gap just
+  before, between or just after its readings.
+- For each method, a flood's peak is its greatest flow, at a time when it was reached, and is marked by
+  the rule for a year's, from its own readings alone. Its excess is an estimate just when one of those
+  is. So a flood that rose above its table has both marks, and its line shows each with its own method.
+- The list has every flood once, with the biggest new peak first, and the earlier first among equals.
+- A method gives a rank and a return period just when its peak reaches the threshold. The rank is one
+  more than the number of bigger peaks. The return period is the time covered, divided by the number
+  at least as big, to a hundredth of a year with a half going up. Adding up that time is only tested.
+- By either method, a bigger flood never ranks below a smaller one, or has a shorter return period.
+
 **Volumes and differences**
 - The time that a reading stands for is half of the gap on either side, to a microsecond, leaving out
   a gap that's longer than `--max-gap`. Making volumes of those times is only tested.
@@ -115,9 +161,12 @@ These are compared with plain versions, on generated inputs:
   the digits of flows, volumes and changes, the Move column, that a peak's date is the first on which
   it was reached, which rows of volumes and differences are listed, that each row of volumes is given
   its own year's figures, and laying the rows out as text.
+- Each whole line of `floods`, which adds the amount of each excess, the time that the record covers,
+  that a peak's time is the first at which it was reached, and writing the cells as text.
 
 Parsing the files, the command line, passing the results to the output, and making up records are
 tested on examples and some generated inputs. A script runs a million readings through the built
-program, and checks the report's totals and its volumes' marks against the listing.
+program, and checks the report's totals and its volumes' marks against the listing. Another does so
+for each flood's start, end, peaks and excesses, and ranks a million floods.
 
 NOTES.md has the open questions and the smaller rules.
