@@ -1,17 +1,19 @@
-import arrays
 import ./flooding { Figures }
 import ./marked { Marked }
 import ./totals { Peak }
 
-// A flood of one reading, on the given day.
-fn flood_on(day: Int, older: Flow, newer: Flow) -> Flood {
-  time = Moment.epoch() + 24h * day
-  [old_figures, new_figures] = arrays.map([older, newer], value => Figures {
+fn figures_at(time: Moment, value: Flow) -> Figures {
+  Figures {
     peak: Peak { time, flow: Marked { value, is_estimate: false } },
     excess: Marked { value: 0, is_estimate: false },
-  })
+  }
+}
 
-  Flood { start: time, end: time, is_partial: false, older: old_figures, newer: new_figures }
+// A flood of one reading, on the given day.
+fn flood_on(day: Int, old_flow: Flow, new_flow: Flow) -> Flood {
+  time = Moment.epoch() + 24h * day
+  (older, newer) = (figures_at(time, old_flow), figures_at(time, new_flow))
+  Flood { start: time, end: time, is_partial: false, older, newer }
 }
 
 fn standing(rank: Int, years: Years) -> Standing? { Standing { rank, return_period: years } }
