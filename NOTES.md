@@ -1,21 +1,27 @@
 # Notes
 
 ## Open questions
-None.
+- Is it right to refuse a fade that's too short for its shift? The ticket allows any `fade_to` above
+  `fade_from`. But a shift of 0.5 that fades from 2.0 to 2.2 would look up 2.0 m at 2.5, and 2.2 m at 2.2,
+  so higher water would get less flow. Rule 2 comes first, so a shift that's greater than
+  `fade_to - fade_from` is bad data. The other way is to accept it, and give less shift than the line says.
 
 ## Rules that must always hold
 1. Without a correction, a height listed in the table returns exactly its listed flow.
 2. At any one time, higher water never gives less flow.
 3. Readings beyond the table are always marked as estimates, including in totals that use them.
 4. A reading is converted with the table that the older C module picks for its date.
-5. A correction does nothing before it begins, never overshoots as it phases in, and is whole on the
-   day that it's complete, unless a newer table, or a correction that takes effect at once, has taken
-   over by then.
+5. At each height, a correction does nothing before it begins, never overshoots as it phases in, and has
+   its whole effect on the day that it's complete, unless a newer table, or a correction that takes
+   effect at once, has taken over by then.
 6. By either method, a bigger flood never ranks below a smaller one, or has a shorter return period.
 7. Above a table, the new method's curve always goes on rising, whatever its last rows list.
 8. A year in which the water was above its table never shows an unmarked peak by that method.
 9. Every high reading is in exactly one listed flood, and no two floods overlap.
 10. A flood that rose above its table never shows an unmarked peak or excess by that method.
+11. Once a fading correction is complete, and until the next begins, water at or above its `fade_to` gets
+    just the flow and the mark that it would get with no corrections.
+12. A correction without a fade is the same at every height.
 
 ## Other rules
 - A table needs two rows with different flows above zero, even if no reading uses it. Neighbouring rows
@@ -30,7 +36,13 @@ None.
 - A new flow is an estimate if the height is beyond the table either as read or as corrected.
 - The old method ignores corrections.
 - Days begin at midnight UTC, for tables, corrections and water years alike.
-- A correction is the same at every height.
+- A fade goes by the height as read, and may reach beyond the table. A faded shift is rounded to a
+  millimetre, with a half going away from zero.
+- While a correction phases in, its shift and the last one's are each faded and rounded first. So water
+  above its `fade_to` can still get some of the last one's shift.
+- A shift may equal `fade_to - fade_from`, and then the flow is level through the fade. A negative shift
+  may fade over any distance. A greater positive one is refused even if no reading would be in its fade.
+- A printed shift is the one that the reading got, which also decides whether it's beyond the table.
 - A correction belongs to the table in force on the day that it begins. A new table ends the last
   table's corrections, even one that's still phasing in.
 - A correction that begins before every table is refused. So if old tables are left out of the ratings,
