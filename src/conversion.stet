@@ -43,7 +43,8 @@ Unconvertible is Shown {
 
 // The flow is an estimate if the height is beyond the table either as it was read or as corrected.
 pub fn new_flow(table: Table, schedule: Schedule, reading: Reading) -> Marked<Flow>? {
-  spec corrected = reading.height + schedule.shift_at(table.from.start_of_day(), reading.time)
+  spec corrected =
+    reading.height + schedule.shift_at(table.from.start_of_day(), reading.time, reading.height)
   claim if result is some(flow) {
     flow.value == curve.flow_at(table, corrected)
       and flow.is_estimate == (table.is_beyond(reading.height) or table.is_beyond(corrected))
@@ -52,21 +53,21 @@ pub fn new_flow(table: Table, schedule: Schedule, reading: Reading) -> Marked<Fl
   }
 
   // Without a correction, a listed height returns exactly its listed flow.
-  claim if shift_for(table, schedule, reading.time) == 0 {
+  claim if shift_for(table, schedule, reading) == 0 {
     every row in table.rows {
       if row.height == reading.height { result == Marked { value: row.flow, is_estimate: false } }
     }
   }
 
-  level = reading.height + shift_for(table, schedule, reading.time)
+  level = reading.height + shift_for(table, schedule, reading)
   Marked {
     value: try curve.flow_at(table, level),
     is_estimate: table.is_beyond(reading.height) or table.is_beyond(level),
   }
 }
 
-fn shift_for(table: Table, schedule: Schedule, moment: Moment) -> Shift {
-  schedule.shift_at(table.from.start_of_day(), moment)
+fn shift_for(table: Table, schedule: Schedule, reading: Reading) -> Shift {
+  schedule.shift_at(table.from.start_of_day(), reading.time, reading.height)
 }
 
 // At any one time, higher water never gives less flow, whatever the corrections are.
@@ -81,8 +82,9 @@ pub proof fn higher_water_never_gives_less(
     new_flow(table, schedule, low) is some(less) and less.value <= more.value
   }
 
-  shift = shift_for(table, schedule, low.time)
-  curve.flow_never_falls(table, low.height + shift, high.height + shift)
+  low_level = low.height + shift_for(table, schedule, low)
+  high_level = high.height + shift_for(table, schedule, high)
+  curve.flow_never_falls(table, low_level, high_level)
 }
 
 fn old_table(table: Table) -> OldTable {
@@ -110,7 +112,11 @@ spec fn agrees_with_rows(table: Table, height: Height, flow: CubicMetresPerSecon
 spec fn is_converted(tables: [Table], schedule: Schedule, conversion: Conversion) -> Bool {
   tables.get(conversion.table_index) is some(table)
     and is_in_force(table, tables, time.date(conversion.reading.time))
-    and conversion.shift == schedule.shift_at(table.from.start_of_day(), conversion.reading.time)
+    and conversion.shift == schedule.shift_at(
+      table.from.start_of_day(),
+      conversion.reading.time,
+      conversion.reading.height,
+    )
     and new_flow(table, schedule, conversion.reading) == conversion.new_flow
     and agrees_with_rows(table, conversion.reading.height, conversion.old_flow.value)
     and conversion.old_flow.is_estimate == table.is_beyond(conversion.reading.height)
@@ -160,7 +166,7 @@ pub fn convert(tables: [Table], schedule: Schedule, readings: [Reading]) -> List
     old_value =
       Flow.of(CubicMetresPerSecond.units(answer.flow)) else fail Unconvertible.too_high(reading)
 
-    shift = shift_for(table, schedule, reading.time)
+    shift = shift_for(table, schedule, reading)
     converted = Conversion {
       reading,
       table_index,

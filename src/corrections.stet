@@ -1,25 +1,44 @@
 // Corrections for a shifting riverbed. A shift is added to the gauge's height before the table is
 // looked up, so it's positive where the bed has been scoured, and negative where it has filled.
-import ./units { Metres, Shift }
+import ./units { Height, Metres, Shift }
+
+// The gauge heights between which a flood drowns a correction out.
+pub data Fade { from: Height, to: Height } where from < to
+
+// A greater shift would shrink faster than the water rose, so higher water would get less flow.
+pub fn Fade.has_room_for(self, shift: Shift) -> Bool { shift <= @to - @from }
 
 // `shift` is the whole shift once the correction is complete, and not an addition to the last one.
-pub data Correction { begins: Moment, complete: Moment, shift: Shift } where begins <= complete
+pub data Correction { begins: Moment, complete: Moment, shift: Shift, fade: Fade? = none }
+  where begins <= complete, fade is not some(span) or span.has_room_for(shift)
+
+// The shift for a height as read, once the correction is complete.
+fn Correction.shift_for(self, height: Height) -> Shift {
+  fade = @fade else return @shift
+  if height <= fade.from { return @shift }
+  if height >= fade.to { return 0 }
+
+  @shift.mul_div((fade.to - height).units, (fade.to - fade.from).units, :half_up)
+    else panic("a part of the shift is no greater than the whole")
+}
 
 // Moves steadily from the `earlier` shift to this correction's, to the nearest millimetre.
-fn Correction.phased_in(self, earlier: Shift, time: Moment) -> Shift {
+fn Correction.phased_in(self, earlier: Shift, time: Moment, height: Height) -> Shift {
   require @begins <= time
-  claim if time >= @complete { result == @shift } else if time == @begins { result == earlier }
-  claim min(earlier, @shift) <= result <= max(earlier, @shift)
+  spec target = @shift_for(height)
+  claim if time >= @complete { result == target } else if time == @begins { result == earlier }
+  claim min(earlier, target) <= result <= max(earlier, target)
   claim if time < @complete {
     length = @complete.micros() - @begins.micros()
-    due = (@shift.units - earlier.units) * (time.micros() - @begins.micros())
+    due = (target.units - earlier.units) * (time.micros() - @begins.micros())
     -length <= 2 * ((result.units - earlier.units) * length - due) <= length
   }
 
-  if time >= @complete { return @shift }
+  shift = @shift_for(height)
+  if time >= @complete { return shift }
 
   elapsed = (time - @begins).micros()
-  change = (@shift - earlier).units.mul_div(elapsed, (@complete - @begins).micros(), :half_even)
+  change = (shift - earlier).units.mul_div(elapsed, (@complete - @begins).micros(), :half_even)
     else panic("a part of the change is no greater than the whole")
   earlier + Metres.units(change)
 }
@@ -52,35 +71,37 @@ pub fn Schedule.add(edit self, correction: Correction) {
   @corrections.push(correction)
 }
 
-// The shift at a time, for the table that came into force at `table_start`. Corrections that began
-// before then were for an earlier table, and don't count.
-pub fn Schedule.shift_at(self, table_start: Moment, time: Moment) -> Shift {
+// The shift at a time and a height, for the table that came into force at `table_start`.
+// Corrections that began before then were for an earlier table, and don't count.
+pub fn Schedule.shift_at(self, table_start: Moment, time: Moment, height: Height) -> Shift {
   // There's no shift until one of this table's corrections has begun.
   claim if not @corrections.any(other => table_start <= other.begins <= time) { result == 0 }
   claim every at, latest in @corrections {
     if table_start <= latest.begins and @is_latest(at, time) {
       before = @corrections[..at].last_where(other => table_start <= other.begins)
-      result == latest.phased_in(before?.shift else 0, time)
+      result == latest.phased_in(before?.shift_for(height) else 0, time, height)
     }
   }
 
   // A correction is whole when it's complete, unless a later one takes effect at that very moment.
   claim every at, done in @corrections {
     if table_start <= done.begins and time == done.complete {
-      result == done.shift or @corrections[at + 1..].any(later => later.complete == time)
+      result == done.shift_for(height)
+        or @corrections[at + 1..].any(later => later.complete == time)
     }
   }
 
   begun = @corrections.partition_point(other => other.begins <= time)
   if begun == 0 or @corrections[begun - 1].begins < table_start { return 0 }
 
-  @corrections[begun - 1].phased_in(@shift_before(begun - 1, table_start), time)
+  @corrections[begun - 1].phased_in(@shift_before(begun - 1, table_start, height), time, height)
 }
 
 spec fn Schedule.is_latest(self, at: Int, time: Moment) -> Bool {
   every i, other in @corrections { (other.begins <= time) == (i <= at) }
 }
 
-fn Schedule.shift_before(self, at: Size, table_start: Moment) -> Shift {
-  if at > 0 and @corrections[at - 1].begins >= table_start { @corrections[at - 1].shift } else { 0 }
+fn Schedule.shift_before(self, at: Size, table_start: Moment, height: Height) -> Shift {
+  if at == 0 or @corrections[at - 1].begins < table_start { return 0 }
+  @corrections[at - 1].shift_for(height)
 }
