@@ -2,7 +2,7 @@
 import csv
 import time
 import ./conversion { Reading }
-import ./corrections { Correction, Schedule }
+import ./corrections { Correction, Fade, Schedule }
 import ./rating { Row, Table }
 import ./units { Flow, Height, Shift }
 
@@ -10,8 +10,15 @@ pub data BadFile { message: LogLine }
 
 data ReadingLine { time: Moment, height: Height }
 data RatingLine { from: time.Date, height: Height, flow: Flow }
-data CorrectionLine { begins: time.Date, complete: time.Date, shift: Shift }
 data FlowLine { flow: Flow }
+
+data CorrectionLine {
+  begins: time.Date,
+  complete: time.Date,
+  shift: Shift,
+  fade_from: Height?,
+  fade_to: Height?,
+}
 
 ReadingLine is csv.Csv
 RatingLine is csv.Csv
@@ -40,7 +47,11 @@ fn refuse_hidden_lines(row: [Text], line: Size) {
 }
 
 // Calls `handle` with each record and the number of its line.
-fn each_record<T: csv.Csv + Owned>(text: Str, handle: fn(T, Size) fails BadFile) {
+fn each_record<T: csv.Csv + Owned>(
+  text: Str,
+  optional_columns: [Str],
+  handle: fn(T, Size) fails BadFile,
+) {
   {
     var reader = csv.named_reader(text, ',')
     refuse_hidden_lines(reader.names, reader.line)
@@ -48,12 +59,15 @@ fn each_record<T: csv.Csv + Owned>(text: Str, handle: fn(T, Size) fails BadFile)
 
     // Without this test, an empty file or a lone line of data would pass for a file of no records.
     for name in csv.column_names<T>() {
-      if not reader.names.has(name) { fail BadFile { message: "there's no column named {name}" } }
+      if not reader.names.has(name) and not optional_columns.has(name) {
+        fail BadFile { message: "there's no column named {name}" }
+      }
     }
 
+    options = csv.RecordOptions { allow_missing: optional_columns, trim_cells: true }
     while reader.next() {
       refuse_hidden_lines(reader.row, reader.line)
-      handle(reader.decode<T>(csv.RecordOptions { trim_cells: true }), reader.line)
+      handle(reader.decode<T>(options), reader.line)
     }
   } catch e {
     fail match e {
@@ -76,13 +90,32 @@ pub fn parse_flow(text: Str) -> Flow? {
 // The lines that share a date are one table.
 pub fn parse_tables(text: Str) -> List<Table> {
   var rows_by_date = Map<time.Date, List<Row>>()
-  each_record<RatingLine>(text, (line, _) => {
+  each_record<RatingLine>(text, [], (line, _) => {
     rows_by_date.get_or_insert(line.from, []).push(Row { height: line.height, flow: line.flow })
   })
 
   rows_by_date.map((from, rows) => Table.of(from, rows) catch flaw {
     fail BadFile { message: "the table from {from} {flaw}" }
   })
+}
+
+fn fade_of(entry: CorrectionLine, line: Size) -> Fade? {
+  if entry.fade_from is none and entry.fade_to is none { return none }
+  (some(from), some(to)) = (entry.fade_from, entry.fade_to)
+    else fail BadFile { message: "line {line}: only one of fade_from and fade_to is given" }
+
+  if to <= from {
+    fail BadFile { message: "line {line}: fade_to isn't above fade_from" }
+  }
+
+  fade = Fade { from, to }
+  if not fade.has_room_for(entry.shift) {
+    fail BadFile {
+      message: "line {line}: the shift is over fade_to - fade_from, so higher water would get less flow",
+    }
+  }
+
+  fade
 }
 
 pub fn parse_corrections(text: Str, tables: [Table]) -> Schedule {
@@ -94,7 +127,7 @@ pub fn parse_corrections(text: Str, tables: [Table]) -> Schedule {
   }
 
   var schedule = Schedule()
-  each_record<CorrectionLine>(text, (entry, line) => {
+  each_record<CorrectionLine>(text, ["fade_from", "fade_to"], (entry, line) => {
     begins = entry.begins.start_of_day()
     complete = entry.complete.start_of_day()
     if complete < begins {
@@ -105,7 +138,8 @@ pub fn parse_corrections(text: Str, tables: [Table]) -> Schedule {
       fail BadFile { message: "line {line}: the correction begins before every table" }
     }
 
-    schedule.add(Correction { begins, complete, shift: entry.shift }) catch clash {
+    fade = fade_of(entry, line)
+    schedule.add(Correction { begins, complete, shift: entry.shift, fade }) catch clash {
       fail BadFile { message: "line {line}: {clash.message}" }
     }
   })
@@ -117,7 +151,7 @@ pub fn parse_readings(text: Str) -> List<Reading> {
   claim if succeeds { conversion.is_in_order(result) }
 
   var readings = List<Reading>()
-  each_record<ReadingLine>(text, (entry, line) => {
+  each_record<ReadingLine>(text, [], (entry, line) => {
     // An offset can carry a time past the calendar's ends, where it would be given the wrong date.
     if not (time.min_millis <= entry.time.ms() <= time.max_millis) {
       fail BadFile { message: "line {line}: the time is outside the years 0 to 9999 in UTC" }

@@ -103,6 +103,38 @@ test "two corrections can't both take effect at once on one day" {
   expect refusal(() => schedule_of("{first}2000-06-01,2000-06-02,0.3")) == "accepted"
 }
 
+fn with_fade(cells: Str) -> Schedule {
+  schedule_of("begins,complete,shift,fade_from,fade_to\n2000-01-01,2000-01-01,{cells}")
+}
+
+test "a fade's columns may be filled, empty or missing" {
+  expect with_fade("0.1, -0.5, 2").corrections[0].fade == Fade { from: -0.5, to: 2 }
+
+  plain = schedule_of("begins,complete,shift\n2000-01-01,2000-01-01,0.1")
+  expect with_fade(each("0.1,,", "0.1, , ", "0.1,\"\",\"\"")) == plain
+  expect schedule_of("begins,complete,shift,fade_to\n2000-01-01,2000-01-01,0.1,") == plain
+}
+
+test "a fade needs both of its heights, in order" {
+  expect refusal(() => with_fade(each("0.1,1,", "0.1,,2")))
+    == "line 2: only one of fade_from and fade_to is given"
+  expect refusal(() => with_fade(each("0,2,2", "-0.1,2,1.999")))
+    == "line 2: fade_to isn't above fade_from"
+}
+
+test "a fade's heights are written and limited as others are" {
+  height = each("1.0001", "10000.001", "-10000.001", "NaN", "5e1", "none")
+  expect refusal(() => with_fade("0,{height},9")).starts_with("line 2: fade_from: ")
+  expect refusal(() => with_fade("0,0,{height}")).starts_with("line 2: fade_to: ")
+  expect refusal(() => with_fade("10000,-10000,10000")) == "accepted"
+}
+
+test "a fade is refused if higher water would get less flow" {
+  expect refusal(() => with_fade("0.201,2,2.2"))
+    == "line 2: the shift is over fade_to - fade_from, so higher water would get less flow"
+  expect refusal(() => with_fade(each("0.2,2,2.2", "-10000,2,2.001"))) == "accepted"
+}
+
 test "two ditto marks don't hide the lines between them" {
   text = """
     time,height,note

@@ -26,7 +26,8 @@ type Command =
 data Inputs {
   ratings: cli.File,         // rating tables, with the columns from, height and flow
   readings: cli.FileOrDash,  // gauge readings, with the columns time and height
-  corrections: cli.File?,    // corrections, with the columns begins, complete and shift
+  // corrections, with the columns begins, complete and shift, and optionally fade_from and fade_to
+  corrections: cli.File?,
 }
 
 data Compare {

@@ -773,3 +773,10 @@ test "floods refuses what convert does, in the same words" with scenarios {
     expect outcome.exit_code != 0 and outcome == run_command("convert {operands}", input)
   })
 }
+
+test "--help gives the columns of a fade" with scenarios {
+  with_tool(() => {
+    help = run_command("{each("convert", "compare", "floods")} --help").stdout
+    expect help.contains("fade_from") and help.contains("fade_to")
+  })
+}
