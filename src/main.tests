@@ -780,3 +780,263 @@ test "--help gives the columns of a fade" with scenarios {
     expect help.contains("fade_from") and help.contains("fade_to")
   })
 }
+
+const six_rows = """
+  from,height,flow
+  2005-10-01,0.20,0
+  2005-10-01,0.80,8.68
+  2005-10-01,1.50,35.5
+  2005-10-01,2.50,100
+  2005-10-01,3.50,193
+  2005-10-01,5.00,491
+  """
+
+const dredged = """
+  begins,complete,shift,fade_from,fade_to
+  2008-12-01,2009-02-01,0.18,1.5,3.5
+  """
+
+fn expect_corrected(
+  command: Str,
+  changes: Str,
+  input: Str,
+  expected: CommandResult,
+  rows: Str = six_rows,
+) {
+  with_tool(() => {
+    write_file("ratings", rows)
+    write_file("shifts", changes)
+    expect run_command("{command} ratings - --corrections shifts", input) == expected
+  })
+}
+
+test "a correction fades out between its two heights" with scenarios {
+  input = """
+    time,height
+    2009-03-01T00:00:00Z,0.62
+    2009-03-01T01:00:00Z,1.5
+    2009-03-01T02:00:00Z,2.0
+    2009-03-01T03:00:00Z,2.5
+    2009-03-01T04:00:00Z,3.0
+    2009-03-01T05:00:00Z,3.5
+    2009-03-01T06:00:00Z,5.0
+    2009-03-01T07:00:00Z,5.2
+    """
+  expected = """
+    time,height,table,shift,old_flow,old_basis,new_flow,new_basis
+    2009-03-01T00:00:00Z,0.620,2005-10-01,0.180,6.076,table,8.680,table
+    2009-03-01T01:00:00Z,1.500,2005-10-01,0.180,35.500,table,44.922,table
+    2009-03-01T02:00:00Z,2.000,2005-10-01,0.135,67.750,table,73.076,table
+    2009-03-01T03:00:00Z,2.500,2005-10-01,0.090,100.000,table,107.241,table
+    2009-03-01T04:00:00Z,3.000,2005-10-01,0.045,146.500,table,147.301,table
+    2009-03-01T05:00:00Z,3.500,2005-10-01,0.000,193.000,table,193.000,table
+    2009-03-01T06:00:00Z,5.000,2005-10-01,0.000,491.000,table,491.000,table
+    2009-03-01T07:00:00Z,5.200,2005-10-01,0.000,530.733,estimate,543.579,estimate
+
+    """
+  expect_corrected("convert", dredged, input, CommandResult { stdout: expected })
+}
+
+test "a faded shift is rounded, with a half going away from zero" with scenarios {
+  changes = """
+    begins,complete,shift,fade_from,fade_to
+    2006-01-01,2006-01-01,0.15,1,3
+    2007-01-01,2007-01-01,-0.15,1,3
+    """
+  input = """
+    time,height
+    2006-06-01T00:00:00Z,1.1
+    2006-06-01T01:00:00Z,2.94
+    2006-06-01T02:00:00Z,2.98
+    2006-06-01T03:00:00Z,2.999
+    2007-06-01T00:00:00Z,1.1
+    2007-06-01T01:00:00Z,2.94
+    2007-06-01T02:00:00Z,2.98
+    2007-06-01T03:00:00Z,2.999
+    """
+  expected = """
+    time,height,table,shift,old_flow,old_basis,new_flow,new_basis
+    2006-06-01T00:00:00Z,1.100,2005-10-01,0.143,20.174,table,23.767,table
+    2006-06-01T01:00:00Z,2.940,2005-10-01,0.005,140.920,table,138.008,table
+    2006-06-01T02:00:00Z,2.980,2005-10-01,0.002,144.640,table,141.415,table
+    2006-06-01T03:00:00Z,2.999,2005-10-01,0.000,146.407,table,142.992,table
+    2007-06-01T00:00:00Z,1.100,2005-10-01,-0.143,20.174,table,13.256,table
+    2007-06-01T01:00:00Z,2.940,2005-10-01,-0.005,140.920,table,137.093,table
+    2007-06-01T02:00:00Z,2.980,2005-10-01,-0.002,144.640,table,141.044,table
+    2007-06-01T03:00:00Z,2.999,2005-10-01,0.000,146.407,table,142.992,table
+
+    """
+  expect_corrected("convert", changes, input, CommandResult { stdout: expected })
+}
+
+test "each correction has its own fade as one gives way to the next" with scenarios {
+  changes = """
+    begins,complete,shift,fade_from,fade_to
+    2006-01-01,2006-01-11,0.2,1,3
+    2006-03-01,2006-03-11,-0.12,2,4
+    2006-05-01,2006-05-11,0.1,,
+    """
+  input = """
+    time,height
+    2006-01-06T00:00:00Z,2.0
+    2006-02-01T00:00:00Z,2.0
+    2006-03-01T00:00:00Z,2.0
+    2006-03-03T00:00:00Z,3.0
+    2006-03-06T00:00:00Z,2.0
+    2006-03-11T00:00:00Z,3.0
+    2006-05-05T00:00:00Z,4.5
+    2006-05-06T00:00:00Z,2.5
+    2006-05-11T00:00:00Z,4.5
+    """
+  expected = """
+    time,height,table,shift,old_flow,old_basis,new_flow,new_basis
+    2006-01-06T00:00:00Z,2.000,2005-10-01,0.050,67.750,table,67.354,table
+    2006-02-01T00:00:00Z,2.000,2005-10-01,0.100,67.750,table,70.695,table
+    2006-03-01T00:00:00Z,2.000,2005-10-01,0.100,67.750,table,70.695,table
+    2006-03-03T00:00:00Z,3.000,2005-10-01,-0.012,146.500,table,141.971,table
+    2006-03-06T00:00:00Z,2.000,2005-10-01,-0.010,67.750,table,63.441,table
+    2006-03-11T00:00:00Z,3.000,2005-10-01,-0.060,146.500,table,137.550,table
+    2006-05-05T00:00:00Z,4.500,2005-10-01,0.040,391.667,table,381.989,table
+    2006-05-06T00:00:00Z,2.500,2005-10-01,0.005,100.000,table,100.396,table
+    2006-05-11T00:00:00Z,4.500,2005-10-01,0.100,391.667,table,395.285,table
+
+    """
+  expect_corrected("convert", changes, input, CommandResult { stdout: expected })
+}
+
+test "the faded shift decides whether a height is beyond the table" with scenarios {
+  rows = """
+    {six_rows}
+    2010-01-01,0.35,0
+    2010-01-01,1.00,8.82
+    2010-01-01,2.40,78.2
+    """
+  changes = """
+    note,fade_to,begins,complete,fade_from,shift
+    dredged,6,2008-12-01,2009-02-01,2,0.3
+    """
+  input = """
+    time,height
+    2009-12-31T00:00:00Z,4.8
+    2009-12-31T01:00:00Z,4.9
+    2009-12-31T02:00:00Z,4.95
+    2009-12-31T03:00:00Z,6.0
+    2010-01-01T00:00:00Z,1.0
+    """
+  expected = """
+    time,height,table,shift,old_flow,old_basis,new_flow,new_basis
+    2009-12-31T00:00:00Z,4.800,2005-10-01,0.090,451.267,table,463.437,table
+    2009-12-31T01:00:00Z,4.900,2005-10-01,0.083,471.133,table,486.678,table
+    2009-12-31T02:00:00Z,4.950,2005-10-01,0.079,481.067,table,498.426,estimate
+    2009-12-31T03:00:00Z,6.000,2005-10-01,0.000,689.667,estimate,786.855,estimate
+    2010-01-01T00:00:00Z,1.000,2010-01-01,0.000,8.820,table,8.820,table
+
+    """
+  expect_corrected("convert", changes, input, CommandResult { stdout: expected }, rows)
+}
+
+test "compare uses and prints the faded shifts" with scenarios {
+  input = """
+    time,height
+    2008-01-12T00:00:00Z,2.5
+    2008-01-12T01:00:00Z,4.1
+    2008-01-12T02:00:00Z,2.5
+    2009-03-30T00:00:00Z,2.5
+    2009-03-30T01:00:00Z,4.0
+    2009-03-30T02:00:00Z,2.5
+    2010-02-09T00:00:00Z,2.0
+    2010-02-09T01:00:00Z,5.0
+    2010-02-09T02:00:00Z,2.0
+    """
+  expected = """
+    Readings: 9, from 2008-01-12 to 2010-02-09
+    Beyond the table: 0 by the old method, 0 by the new
+    An e marks an estimate: a figure that uses a reading beyond the table.
+
+    Flood peaks, in m3/s: the highest flow of each water year (October to September)
+    Rank  Was  Move  Year    Old date  Old peak      New date  New peak    Change
+       1    1        2010  2010-02-09   491.000    2010-02-09   491.000      0.0%
+       2    2        2008  2008-01-12   312.200    2008-01-12   292.656     -6.3%
+       3    3        2009  2009-03-30   292.333    2009-03-30   274.312     -6.2%
+
+    Volumes, in m3, over the days that the readings cover
+    Year  Days  Old volume    New volume    Change
+    2008   0.1   1,483,920     1,413,562     -4.7%
+    2009   0.1   1,412,399     1,373,591     -2.7%
+    2010   0.1   2,011,500     2,030,674     +1.0%
+     All   0.3   4,907,819     4,817,826     -1.8%
+
+    Largest differences in m3/s: the worst reading in each stretch of a table
+         Table         Stretch                  Time  Height  Shift  Old flow    New flow    Change
+    2005-10-01  3.500 to 5.000  2008-01-12T01:00:00Z   4.100  0.000   312.200     292.656     -6.3%
+    2005-10-01  2.500 to 3.500  2009-03-30T00:00:00Z   2.500  0.090   100.000     107.241     +7.2%
+    2005-10-01  1.500 to 2.500  2010-02-09T00:00:00Z   2.000  0.135    67.750      73.076     +7.9%
+
+    Largest differences in percent: the worst reading in each stretch of a table
+         Table         Stretch                  Time  Height  Shift  Old flow    New flow    Change
+    2005-10-01  1.500 to 2.500  2010-02-09T00:00:00Z   2.000  0.135    67.750      73.076     +7.9%
+    2005-10-01  2.500 to 3.500  2009-03-30T00:00:00Z   2.500  0.090   100.000     107.241     +7.2%
+    2005-10-01  3.500 to 5.000  2008-01-12T01:00:00Z   4.100  0.000   312.200     292.656     -6.3%
+
+    """
+  expect_corrected("compare", dredged, input, CommandResult { stdout: expected })
+}
+
+test "floods uses the faded shifts" with scenarios {
+  input = """
+    time,height
+    2008-01-12T00:00:00Z,2.0
+    2008-01-12T01:00:00Z,3.6
+    2008-01-12T02:00:00Z,2.0
+    2009-03-30T00:00:00Z,2.0
+    2009-03-30T01:00:00Z,3.0
+    2009-03-30T02:00:00Z,3.5
+    2009-03-30T03:00:00Z,2.0
+    2009-07-11T00:00:00Z,2.0
+    2009-07-11T01:00:00Z,3.05
+    2009-07-11T02:00:00Z,2.0
+    2010-02-09T00:00:00Z,2.0
+    2010-02-09T01:00:00Z,2.95
+    2010-02-09T02:00:00Z,2.0
+    """
+  expected = """
+    start,end,cover,old_time,old_peak,old_basis,old_rank,old_years,old_excess,old_excess_basis,new_time,new_peak,new_basis,new_rank,new_years,new_excess,new_excess_basis
+    2008-01-12T01:00:00Z,2008-01-12T01:00:00Z,whole,2008-01-12T01:00:00Z,212.867,table,1,0.00,226321,table,2008-01-12T01:00:00Z,207.906,table,1,0.00,208462,table
+    2009-03-30T02:00:00Z,2009-03-30T02:00:00Z,whole,2009-03-30T02:00:00Z,193.000,table,2,0.00,154800,table,2009-03-30T02:00:00Z,193.000,table,2,0.00,154800,table
+    2009-07-11T01:00:00Z,2009-07-11T01:00:00Z,whole,2009-07-11T01:00:00Z,151.150,table,3,0.00,4140,table,2009-07-11T01:00:00Z,151.668,table,3,0.00,6005,table
+
+    """
+  expect_corrected("floods --threshold 150", dredged, input, CommandResult { stdout: expected })
+}
+
+test "a fade with a missing column is refused, with its line" with scenarios {
+  changes = """
+    begins,complete,shift,fade_to
+    2006-01-01,2006-02-01,0.05,
+    2008-12-01,2009-02-01,0.18,3.5
+    """
+  input = "time,height\n2009-03-01T00:00:00Z,2.5\n"
+  expected = refusal(1, "shifts: line 3: only one of fade_from and fade_to is given")
+  expect_corrected("convert", changes, input, expected)
+}
+
+test "a fade of no length is refused, with its line" with scenarios {
+  changes = """
+    begins,complete,shift,fade_from,fade_to
+    2008-12-01,2009-02-01,-0.14,2.5,2.5
+    """
+  input = "time,height\n2009-03-01T00:00:00Z,2.5\n"
+  expected = refusal(1, "shifts: line 2: fade_to isn't above fade_from")
+  expect_corrected("convert", changes, input, expected)
+}
+
+// It would look up 2 m at 2.5, and 2.2 m at 2.2.
+test "every command refuses a fade that would give higher water less flow" with scenarios {
+  changes = "{dredged}\n2010-01-01,2010-01-01,0.5,2,2.2"
+  input = "time,height\n2010-03-01T00:00:00Z,2\n2010-03-01T01:00:00Z,2.2\n"
+  expected = refusal(
+    1,
+    "shifts: line 3: the shift is over fade_to - fade_from, so higher water would get less flow",
+  )
+  expect_corrected(each("convert", "compare", "floods --threshold 50"), changes, input, expected)
+}
