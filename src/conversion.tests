@@ -1,6 +1,8 @@
 // These tests call the real C code.
 import ./corrections { Correction }
+import ./files
 import ./samples { Sketch, date, moment, table_of }
+import ./units { Metres }
 
 fn reading_at(text: Str, height: Height) -> Reading { Reading { time: moment(text), height } }
 
@@ -96,5 +98,65 @@ test "the old flow is the straight line's, to the nearest litre" (sketch: Sketch
     slope = F64(high.flow - low.flow) / F64(high.height - low.height)
     expected = max(F64(low.flow) + slope * F64(height - low.height), 0.0)
     expect (F64(answers[at].flow) / 1000.0).is_near(expected, 0.0005 + 1e-7)
+  }
+}
+
+// A correction in a few millimetres, so that fades often overlap, are steep or round from a half.
+data Drawn { shift: Int where -12 <= it <= 12, fade: DrawnFade? }
+data DrawnFade { from: Int where 3988 <= it <= 4002, length: Int where 1 <= it <= 12 }
+type Hours = Int where 0 <= it <= 30
+
+fn Drawn.cells(self) -> Text {
+  shift = Metres.units(@shift)
+  fade = @fade else return "{shift},,"
+  "{shift},{Metres.units(fade.from)},{Metres.units(fade.from + fade.length)}"
+}
+
+// The plain version of a faded shift, in millimetres. `round` takes a half away from zero.
+fn Drawn.plain_shift(self, height: Int) -> Int {
+  fade = @fade else return @shift
+  left = (fade.from + fade.length - height).clamp(0, fade.length)
+  (F64(@shift * left) / F64(fade.length)).round().to_int() else panic("it's small")
+}
+
+// The second correction takes over from the first in a day, and the table ends among their fades.
+test "fades match a plain version, and are refused just when the corrected height would fall" (
+  first: Drawn,
+  second: Drawn,
+  hours: Hours,
+) {
+  tables = [table_of([(1, 10), (4, 160)])]
+  heights = List.filled_by(32, at => 3985 + at)
+  would_fall = [first, second].any(
+    drawn => not heights.map(height => height + drawn.plain_shift(height)).is_sorted()
+  )
+
+  text = """
+    begins,complete,shift,fade_from,fade_to
+    2000-01-01,2000-01-01,{first.cells()}
+    2000-06-01,2000-06-02,{second.cells()}
+    """
+  schedule = files.parse_corrections(text, tables) catch _ {
+    expect would_fall
+    return
+  }
+
+  expect not would_fall
+
+  now = moment("2000-06-01T00:00:00Z") + 1h * hours
+  readings = heights.map(height => Reading { time: now, height: Metres.units(height) })
+  corrected = convert(tables, schedule, readings)
+  uncorrected = convert(tables, Schedule(), readings)
+  expect corrected.map(c => c.new_flow.value).is_sorted()
+
+  for at, height in heights {
+    (earlier, later) = (first.plain_shift(height), second.plain_shift(height))
+    change = (F64((later - earlier) * min(hours, 24)) / 24.0).round_half_even()
+    expect F64(corrected[at].shift.units) == F64(earlier) + change
+    expect corrected[at].old_flow == uncorrected[at].old_flow
+
+    if hours >= 24 and second.fade is some(fade) and height >= fade.from + fade.length {
+      expect corrected[at] == uncorrected[at]
+    }
   }
 }
