@@ -82,6 +82,7 @@ pub proof fn higher_water_never_gives_less(
     new_flow(table, schedule, low) is some(less) and less.value <= more.value
   }
 
+  schedule.keeps_order(table.from.start_of_day(), low.time, low.height, high.height)
   low_level = low.height + shift_for(table, schedule, low)
   high_level = high.height + shift_for(table, schedule, high)
   curve.flow_never_falls(table, low_level, high_level)

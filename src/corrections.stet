@@ -14,6 +14,16 @@ pub data Correction { begins: Moment, complete: Moment, shift: Shift, fade: Fade
 
 // The shift for a height as read, once the correction is complete.
 fn Correction.shift_for(self, height: Height) -> Shift {
+  claim min(@shift, 0) <= result <= max(@shift, 0)
+  claim if @fade is some(span) and height > span.from {
+    // It's on a straight line down to zero, to the nearest millimetre, with a half going outward.
+    length = span.to.units - span.from.units
+    due = @shift.units.abs() * max(span.to.units - height.units, 0)
+    -length < 2 * (result.units.abs() * length - due) <= length
+  } else {
+    result == @shift
+  }
+
   fade = @fade else return @shift
   if height <= fade.from { return @shift }
   if height >= fade.to { return 0 }
@@ -104,4 +114,43 @@ spec fn Schedule.is_latest(self, at: Int, time: Moment) -> Bool {
 fn Schedule.shift_before(self, at: Size, table_start: Moment, height: Height) -> Shift {
   if at == 0 or @corrections[at - 1].begins < table_start { return 0 }
   @corrections[at - 1].shift_for(height)
+}
+
+proof fn Correction.fading_keeps_order(self, low: Height, high: Height) {
+  require low <= high
+  claim low + @shift_for(low) <= high + @shift_for(high)
+}
+
+proof fn Correction.phasing_keeps_order(
+  self,
+  time: Moment,
+  low: Height,
+  high: Height,
+  earlier_low: Shift,
+  earlier_high: Shift,
+) {
+  require @begins <= time, low <= high, low + earlier_low <= high + earlier_high
+  claim low + @phased_in(earlier_low, time, low) <= high + @phased_in(earlier_high, time, high)
+
+  @fading_keeps_order(low, high)
+}
+
+// At any one time, higher water is never corrected to a lower height.
+pub proof fn Schedule.keeps_order(
+  self,
+  table_start: Moment,
+  time: Moment,
+  low: Height,
+  high: Height,
+) {
+  require low <= high
+  claim low + @shift_at(table_start, time, low) <= high + @shift_at(table_start, time, high)
+
+  begun = @corrections.partition_point(other => other.begins <= time)
+  if begun > 1 { @corrections[begun - 2].fading_keeps_order(low, high) }
+  if begun > 0 {
+    earlier_low = @shift_before(begun - 1, table_start, low)
+    earlier_high = @shift_before(begun - 1, table_start, high)
+    @corrections[begun - 1].phasing_keeps_order(time, low, high, earlier_low, earlier_high)
+  }
 }
