@@ -88,6 +88,20 @@ pub proof fn higher_water_never_gives_less(
   curve.flow_never_falls(table, low_level, high_level)
 }
 
+// Once a fading correction is complete, and until the next begins, water at or above its fade gets
+// just the flow and the mark that it would get with no corrections.
+pub proof fn high_water_is_uncorrected(table: Table, schedule: Schedule, reading: Reading) {
+  claim every at, done in schedule.corrections {
+    is_holding = done.complete <= reading.time
+      and (schedule.corrections.get(at + 1) is not some(next) or reading.time < next.begins)
+
+    if is_holding and done.fade is some(fade) and reading.height >= fade.to {
+      shift_for(table, schedule, reading) == 0
+        and new_flow(table, schedule, reading) == new_flow(table, Schedule(), reading)
+    }
+  }
+}
+
 fn old_table(table: Table) -> OldTable {
   OldTable {
     first_day: old_day(table.from),

@@ -154,3 +154,15 @@ pub proof fn Schedule.keeps_order(
     @corrections[begun - 1].phasing_keeps_order(time, low, high, earlier_low, earlier_high)
   }
 }
+
+// Corrections without a fade are the same at every height.
+pub proof fn Schedule.only_fades_depend_on_height(
+  self,
+  table_start: Moment,
+  time: Moment,
+  one: Height,
+  other: Height,
+) {
+  require @corrections.all(correction => correction.fade is none)
+  claim @shift_at(table_start, time, one) == @shift_at(table_start, time, other)
+}

@@ -100,6 +100,16 @@ pub fn parse_tables(text: Str) -> List<Table> {
 }
 
 fn fade_of(entry: CorrectionLine, line: Size) -> Fade? {
+  claim match (entry.fade_from, entry.fade_to) {
+    (none, none) => succeeds and result is none
+    (some(from), some(to)) => if from < to and from + entry.shift <= to {
+      succeeds and result == Fade { from, to }
+    } else {
+      fails
+    }
+    else => fails
+  }
+
   if entry.fade_from is none and entry.fade_to is none { return none }
   (some(from), some(to)) = (entry.fade_from, entry.fade_to)
     else fail BadFile { message: "line {line}: only one of fade_from and fade_to is given" }
