@@ -93,7 +93,9 @@ test "a reader that goes away ends the tool with 141" with scenarios {
 
 // Changes one byte of one file, or cuts the file off there.
 test "damaged input is used or refused" (position: u16, new_byte: u8?) with scenarios {
-  (name, text) = each(("ratings", ratings), ("shifts", shifts), ("readings", readings))
+  fading = "begins,complete,shift,fade_from,fade_to\n2001-01-01,2001-01-11,0.5,1.9,2.5"
+  (name, text) =
+    each(("ratings", ratings), ("shifts", shifts), ("shifts", fading), ("readings", readings))
   command = each("convert", "compare", "floods --threshold 50")
   var damaged = copy text.bytes
   at = Int(position) % damaged.size
