@@ -6,7 +6,7 @@ Converts a flood district's gauge heights to river flows in two ways, and shows 
   table's rows with straight lines.
 - **The new method** uses the table that the C module picked, but joins the rows with logarithmic
   segments, `flow = C * (height - dry height) ^ b`. It also phases in dated corrections for a
-  shifting riverbed.
+  shifting riverbed, which may fade out at high water.
 
 Above the highest row, and between the dry height and the lowest row that flows, the new method follows
 that formula through two rows that flow. One is the row at that end. The other is the nearest whose flow
@@ -78,8 +78,22 @@ They're CSV with a header. Heights and shifts are in metres and flows in m3/s, t
 | File | Columns | |
 |-|-|-|
 | Ratings | `from,height,flow` | The lines that share a date are one table, from its lowest height up. Its highest row with a flow of 0 is the dry height, which is otherwise the gauge's zero. |
-| Corrections | `begins,complete,shift` | In order of date. The shift is added to the height. Between the two dates it moves steadily from the last shift to this one, and then it holds. |
+| Corrections | `begins,complete,shift`, and optionally `fade_from,fade_to` | In order of date. The shift is added to the height. Between the two dates it moves steadily from the last shift to this one, and then it holds. |
 | Readings | `time,height` | In order of time, as in `2001-02-05T18:00:00Z`. Give `-` to read standard input. |
+
+A flood drowns out a gravel bar or a dredged reach, so a correction can fade between two gauge heights:
+
+    begins,complete,shift,fade_from,fade_to
+    2008-12-01,2009-02-01,0.18,1.5,3.5
+
+A height as read gets the whole shift at or below `fade_from`, and none at or above `fade_to`. Between
+them the shift shrinks along a straight line, to the nearest millimetre, so this one is 0.090 at 2.5 m.
+While a correction phases in, a reading's shift moves from what the last one gives its height to what
+this one does. With both cells empty or missing, a correction is the same at every height.
+
+A line is refused if it fills only one of the two, or if `fade_to` isn't above `fade_from`. **It's also
+refused if its shift is greater than `fade_to - fade_from`,** since the shift would shrink faster than
+the water rose, and higher water would get less flow. A negative shift can fade over any distance.
 
 ## What's proved
 These hold for all tables, corrections and readings. The proofs don't rule out a panic.
@@ -87,12 +101,17 @@ These hold for all tables, corrections and readings. The proofs don't rule out a
 **The new method**
 - Without a correction, a listed height gets exactly its listed flow.
 - With the same table and at the same time, higher water never gets less flow, whatever the
-  corrections are, and beyond the table too.
+  corrections and their fades are, and beyond the table too.
 - Beyond either end of the rows that flow, the two rows that are chosen are those of the rule above, and
   the higher one lists more flow. That the curve goes through them, and so rises, is only tested.
-- There's no shift until one of the table's corrections begins. It then moves steadily from that
-  table's last shift, or from zero, to the nearest millimetre, and never overshoots. It's whole from
-  when it's complete until the next correction begins, for as long as its table is in force.
+- There's no shift until one of the table's corrections begins. At each height, it then moves steadily
+  from that table's last shift, or from zero, to the nearest millimetre, and never overshoots. It holds
+  from when it's complete until the next correction begins, for as long as its table is in force.
+- A complete correction's shift is whole at or below `fade_from`, zero at or above `fade_to`, and on the
+  straight line between them, to the nearest millimetre with a half going away from zero. Without a
+  fade, it's whole at every height.
+- Once a fading correction is complete, and until the next begins, water at or above its `fade_to` gets
+  just the flow and the mark that it would get with no corrections.
 
 **Estimates**
 - An old flow is an estimate just when its height is beyond the table. A new flow is one just when
@@ -135,7 +154,10 @@ These hold for all tables, corrections and readings. The proofs don't rule out a
   no dry row.
 - Each correction that's accepted has a table in force when it begins. It clashes with an earlier one
   just when it begins before that one is complete, or both take effect at once on the same day. It's
-  only tested that one with a table, dates in order and no clash is always accepted.
+  only tested that one with a table, dates in order, no clash and no bad fade is always accepted.
+- Once a line's cells have been read, its fade is refused just when it has only one height, `fade_to`
+  isn't above `fade_from`, or the shift is greater than the distance between them. That the fade is then
+  stored with its correction is only tested.
 - The new method refuses a height only if, as corrected, it's above the table, and the curve
   has passed 100,000,000 m3/s there. The curve's formula is only tested.
 
@@ -156,6 +178,7 @@ These are compared with plain versions, on generated inputs:
   the logarithmic formula, to the nearest litre a second. (A new flow can be off by a few parts in a
   billion more, where rows are millimetres apart and kilometres deep.) So it's only tested that the
   old flow never falls between two neighbouring rows, or beyond the table.
+- That a half millimetre of a phased change goes to the even one, with fades or without.
 - That the volumes are the trapezoid rule's, and that the years' add up to the whole.
 - The whole report, which covers what the proofs of its rows leave out: the counts in its heading,
   the digits of flows, volumes and changes, the Move column, that a peak's date is the first on which
@@ -167,6 +190,7 @@ These are compared with plain versions, on generated inputs:
 Parsing the files, the command line, passing the results to the output, and making up records are
 tested on examples and some generated inputs. A script runs a million readings through the built
 program, and checks the report's totals and its volumes' marks against the listing. Another does so
-for each flood's start, end, peaks and excesses, and ranks a million floods.
+for each flood's start, end, peaks and excesses, and ranks a million floods. A third checks that with
+fades, low water keeps its whole shift and high water gets none.
 
 NOTES.md has the open questions and the smaller rules.
