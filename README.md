@@ -96,17 +96,19 @@ refused if its shift is greater than `fade_to - fade_from`,** since the shift wo
 the water rose, and higher water would get less flow. A negative shift can fade over any distance.
 
 ## What's proved
-These hold for all tables, corrections and readings. The proofs don't rule out a panic.
+These hold for all tables, corrections and readings that the program accepts. The proofs begin once the
+files have been read. It's only tested that every good line is accepted and kept with its own values,
+that a bad line stops the command, and that the right digits are printed. The proofs don't rule out a panic.
 
 **The new method**
 - Without a correction, a listed height gets exactly its listed flow.
 - With the same table and at the same time, higher water never gets less flow, whatever the
   corrections and their fades are, and beyond the table too.
-- Beyond either end of the rows that flow, the two rows that are chosen are those of the rule above, and
-  the higher one lists more flow. That the curve goes through them, and so rises, is only tested.
-- There's no shift until one of the table's corrections begins. At each height, it then moves steadily
-  from that table's last shift, or from zero, to the nearest millimetre, and never overshoots. It holds
-  from when it's complete until the next correction begins, for as long as its table is in force.
+- Beyond either end of the rows that flow, the curve's two rows are chosen as the top of this page says,
+  and the higher one lists more flow. That the curve goes through them, and so rises, is only tested.
+- A table has no shift until one of its own corrections begins. At each height, the shift then moves
+  steadily from the table's last shift, or from zero, to the new one. It's right to the nearest
+  millimetre, and never overshoots. Once complete, it holds until the next correction or table begins.
 - A complete correction's shift is whole at or below `fade_from`, zero at or above `fade_to`, and on the
   straight line between them, to the nearest millimetre with a half going away from zero. Without a
   fade, it's whole at every height.
@@ -116,10 +118,9 @@ These hold for all tables, corrections and readings. The proofs don't rule out a
 **Estimates**
 - An old flow is an estimate just when its height is beyond the table. A new flow is one just when
   its height is beyond the table either as read or as corrected.
-- For each method, a volume is an estimate just when one of its readings is, and a peak just when a
-  reading that reached it is, or any reading of that water year is above its own table. For the old
-  method that's the height as read, and for the new either as read or as corrected. So a reading below
-  its table marks the peak only if it reached it.
+- For each method, a volume is an estimate just when one of its readings is.
+- For each method, a year's peak is an estimate just when a reading with that flow is one, or any of the
+  year's readings is above its table. For the new method, that's either as read or as corrected.
 - In each line of `convert` and each row of `compare`, the old and the new figure have their own
   method's mark, and a change has one just when either of them does.
 
@@ -131,33 +132,34 @@ These hold for all tables, corrections and readings. The proofs don't rule out a
 
 **Floods**
 - Every high reading is in exactly one flood, and no two floods overlap. A flood begins and ends with
-  a high reading, and two high readings in a row share a flood just when the rule above says so.
+  a high reading. A high reading is in the same flood as the last high one just when they're at most
+  `--apart` apart, or are neighbours with no gap between them.
 - A flood is partial just when it holds the record's first or last reading, or there's a gap just
   before, between or just after its readings.
-- For each method, a flood's peak is its greatest flow, at a time when it was reached, and is marked by
-  the rule for a year's, from its own readings alone. Its excess is an estimate just when one of those
-  is. So a flood that rose above its table has both marks, and its line shows each with its own method.
+- For each method, a flood's peak is its greatest flow, at a time when it was reached. It's marked as a
+  year's peak is, but from the flood's own readings. Its excess is an estimate just when one of those is.
+- So if a flood rose above its table by one method, its line marks that method's peak and excess. Water
+  that's above the table but outside every flood, as under a high `--threshold`, marks nothing.
 - The list has every flood once, with the biggest new peak first, and the earlier first among equals.
 - A method gives a rank and a return period just when its peak reaches the threshold. The rank is one
   more than the number of bigger peaks. The return period is the time covered, divided by the number
   at least as big, to a hundredth of a year with a half going up. Adding up that time is only tested.
-- By either method, a bigger flood never ranks below a smaller one, or has a shorter return period.
+- By either method, a flood with a bigger peak never has a worse rank or a shorter return period.
 
 **Volumes and differences**
-- The time that a reading stands for is half of the gap on either side, to a microsecond, leaving out
-  a gap that's longer than `--max-gap`. Making volumes of those times is only tested.
-- No difference is found just when the two methods give every reading the same flow.
+- A reading stands for the time halfway to each of its neighbours, to a microsecond, and for none of a
+  gap. Making volumes of those times is only tested.
+- The lists of largest differences are empty just when the two methods give every reading the same flow.
+  That the differences listed are the largest is only tested.
 
 **Refusals**
-- Once its lines have been read, a table is refused just when its heights don't rise, its flow falls,
-  fewer than two rows flow, those that flow all list the same flow, or it has flow at or below 0 m and
-  no dry row.
-- Each correction that's accepted has a table in force when it begins. It clashes with an earlier one
-  just when it begins before that one is complete, or both take effect at once on the same day. It's
-  only tested that one with a table, dates in order, no clash and no bad fade is always accepted.
-- Once a line's cells have been read, its fade is refused just when it has only one height, `fade_to`
-  isn't above `fade_from`, or the shift is greater than the distance between them. That the fade is then
-  stored with its correction is only tested.
+- A table is refused just when its heights don't rise, its flow falls, fewer than two rows flow, those
+  that flow all list the same flow, or it has flow at or below 0 m and no dry row.
+- Each correction that's accepted has a table in force when it begins.
+- A correction clashes with an earlier one just when it begins before that one is complete, even if a new
+  table has ended that one, or when both take effect at once on the same day.
+- A fade is refused just when it has only one height, `fade_to` isn't above `fade_from`, or the shift is
+  greater than the distance between them.
 - The new method refuses a height only if, as corrected, it's above the table, and the curve
   has passed 100,000,000 m3/s there. The curve's formula is only tested.
 
@@ -193,4 +195,4 @@ program, and checks the report's totals and its volumes' marks against the listi
 for each flood's start, end, peaks and excesses, and ranks a million floods. A third checks that with
 fades, low water keeps its whole shift and high water gets none.
 
-NOTES.md has the open questions and the smaller rules.
+NOTES.md has the open questions and the smaller rules, and REVIEWS.md has a reviewer's questions.
