@@ -46,3 +46,45 @@ example/ratings.csv unless they give a table.
 10. **Is it right to refuse a steep fade?** This is NOTES.md's open question. 0.5 fading from 2.0 to 2.2 is
     refused, though the ticket allows it. I agree, since accepting it as written would break SPEC.md. But
     0.5 fading from 2.0 to 2.5 is accepted, and gives both of those heights an unmarked 100.000 m3/s in 2010.
+
+## 2027-01-07, a second review, at 42b2d92
+**No bug found.** I looked where the review above didn't, and its ten questions are still open.
+
+### What I tried
+- The rest of `compare`'s report, against a model fed from `convert`: the heading, dates, moves, days,
+  percents, and both lists of largest differences. It agreed on 1,426 random sets of files, which had
+  offsets, microseconds, heights as elevations or below zero, and starts from the year 1 to 9990.
+- A build from before the fades. Without a fade, `convert`, `compare` and `floods` printed the same bytes
+  on 60 records of 30 years. The given cases pass too, and a fresh release prints README.md's examples.
+- `make-up`, at both ends of the calendar, with odd intervals and seeds, and one seed at two intervals.
+- About 100 forms of dates, times, numbers and headings, as spreadsheets and databases write them.
+- Running it through a link, in another time zone, with closed or slow streams, and 16 at once. With the
+  C module missing or damaged, or its process killed or paused, it printed the right answer or none.
+- 10,000 water years, 360 tables of 3,400 rows, 500 extra columns, and a note of 3 million lines, each in
+  under 4 s. 95 million readings, in a file of 2.6 GB, took 118 s and 8.7 GB.
+
+### For the owner to decide
+As above, README.md or NOTES.md allows these, or says nothing of them. The worst come first.
+
+11. **Should a correction be able to change the old method's floods?** NOTES.md says that the old method
+    ignores corrections, but a reading is high by either method, and they share one list. Take daily heights
+    of 1, 4.5, five of 3.4, 4.4 and 1 from 2010-01-01, with `--threshold 200`. That's two floods, with old
+    ranks 1 and 2. With example/corrections.csv it's one: the old peak of 371.800 is gone, and the first
+    flood's old excess goes from 16,560,029 to 31,403,549 m3. On README.md's record, no old figure changed
+    at a threshold of 50, 100, 150 or 200.
+12. **Should a table that no reading uses be mentioned?** With 2016 mistyped as 2106 in the ratings, the
+    2005 table stays in force, and takes the corrections that were meant for the newer one. With
+    example/corrections.csv, 3.5 m on 2021-01-01 gets an unmarked 172.228 m3/s, and not 156.242. `convert`
+    shows the table's date, but `floods` doesn't, and nor do the peaks and volumes of `compare`.
+13. **Should a date with an offset be refused?** A table from `2010-01-02-08:00` is accepted, and its
+    offset is dropped, so it's used at 2010-01-02T01:00:00Z, seven hours early. A reading's offset does
+    count. So, as days begin at midnight UTC, a record that ends at `2010-09-30T23:00:00-08:00` gets a
+    ranked peak for 2011, and one that starts at `1995-10-01T00:00:00+10:00` is older than every table.
+14. **Should a file that holds two gauges be refused?** A `station` column is ignored like any other. If
+    the ratings have A's table from 2000 and B's from 2005, A's readings in 2010 get B's flows, unmarked.
+15. **Should a decimal comma be caught where the note is left off?** Under `begins,complete,shift,note`,
+    the line `2008-12-01,2009-02-01,0,18` is a shift of 0. Under `time,height,note`, a height of `4,5` is
+    4 m. Nothing says so, though both are refused in a file with no note column.
+16. **Should the check for ditto marks count a lone carriage return as a line ending?** Outside quotes,
+    one is refused. But `time,height,note\n2010-01-02T00:00:00Z,1,"\r2010-01-03T00:00:00Z,6,"\n` is
+    accepted, without its flood of 6 m. It takes a file with mixed line endings, so it should be rare.
