@@ -1,10 +1,7 @@
 # Notes
 
 ## Open questions
-- Is it right to refuse a fade that's too short for its shift? The ticket allows any `fade_to` above
-  `fade_from`. But a shift of 0.5 that fades from 2.0 to 2.2 would look up 2.0 m at 2.5, and 2.2 m at 2.2,
-  so higher water would get less flow. Rule 2 comes first, so a shift that's greater than
-  `fade_to - fade_from` is bad data. The other way is to accept it, and give less shift than the line says.
+None.
 
 ## Rules that must always hold
 1. Without a correction, a height listed in the table returns exactly its listed flow.
