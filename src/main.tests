@@ -1042,3 +1042,19 @@ test "every command refuses a fade that would give higher water less flow" with 
   )
   expect_corrected(each("convert", "compare", "floods --threshold 50"), changes, input, expected)
 }
+
+// Every command has to refuse the files as bad data, with this message and no output.
+fn expect_bad_data(message: Str, rows: Str, input: Str, changes: Str = "begins,complete,shift") {
+  command = each("convert", "compare", "floods --threshold 200")
+  expect_corrected(command, changes, input, refusal(1, message), rows)
+}
+
+test "a table that starts above 5 m needs its dry row, even if no reading uses it" with scenarios {
+  (lowest, highest, reading) =
+    each(("251", "254", "2005-01-01T00:00:00Z,252"), ("5.001", "8", "2001-01-01T00:00:00Z,2"))
+  expect_bad_data(
+    "ratings: the table from 2004-03-01 starts above 5 m, so add a row for the dry height, with a flow of 0",
+    "{square_law}\n2004-03-01,{lowest},10\n2004-03-01,{highest},160\n",
+    "time,height\n{reading}\n",
+  )
+}
