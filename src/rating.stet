@@ -71,6 +71,10 @@ pub fn Table.dry_height(self) -> Height {
   // So each row that flows has a depth above zero, and a logarithm.
   claim every row in @rows { (row.flow > 0) == (row.height > result) }
 
+  // Depth is never measured from far below the river, as it would be from sea level.
+  claim @rows.any(row => row.flow == 0 and row.height == result)
+    or @rows.any(row => row.height - result <= 5)
+
   if @dry_rows == 0 { 0 } else { @rows[@dry_rows - 1].height }
 }
 
