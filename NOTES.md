@@ -22,7 +22,8 @@ None.
 
 ## Other rules
 - A table needs two rows with different flows above zero, even if no reading uses it. Neighbouring rows
-  may list the same flow. If no row lists a flow of zero, its heights have to be above the gauge's zero.
+  may list the same flow. If no row lists a flow of zero, its heights have to be above the gauge's zero,
+  and the lowest at most 5 m.
 - A table whose flow barely rises is accepted, though the curve beyond it is nearly level. With the rows
   (0.2, 0), (1.2, 10) and (2.2, 10.1), the new method gives 9.056 m3/s a millimetre above the dry height,
   unmarked, and 10.201 at 4.2 m.

@@ -95,6 +95,14 @@ A line is refused if it fills only one of the two, or if `fade_to` isn't above `
 refused if its shift is greater than `fade_to - fade_from`,** since the shift would shrink faster than
 the water rose, and higher water would get less flow. A negative shift can fade over any distance.
 
+## Bad data
+Some files could be read, but can't say what was meant. `convert`, `compare` and `floods` refuse these
+with exit code 1, no output, and a message that says what's wrong and where.
+
+- **A table that has no row with a flow of 0, and whose lowest row is above 5 m,** even if no reading uses
+  it. Its heights may be above sea level, so add a row for the dry height. Exactly 5 m is accepted.
+  Elevations of 5 m or less still need their dry row: without it they're accepted, and get wrong flows.
+
 ## What's proved
 These hold for all tables, corrections and readings that the program accepts. The proofs begin once the
 files have been read. It's only tested that every good line is accepted and kept with its own values,
@@ -154,7 +162,8 @@ that a bad line stops the command, and that the right digits are printed. The pr
 
 **Refusals**
 - A table is refused just when its heights don't rise, its flow falls, fewer than two rows flow, those
-  that flow all list the same flow, or it has flow at or below 0 m and no dry row.
+  that flow all list the same flow, or it has no dry row, and its lowest row is at or below 0 m or
+  above 5 m.
 - Each correction that's accepted has a table in force when it begins.
 - A correction clashes with an earlier one just when it begins before that one is complete, even if a new
   table has ended that one, or when both take effect at once on the same day.

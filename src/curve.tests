@@ -127,5 +127,5 @@ test "a flow that is too great is refused, and not cut down to fit" {
   table = table_of([(1, 1), (10, 100)])
   expect flow_at(table, 10_000) == max_flow
   expect flow_at(table, 10_000.001) is none
-  expect flow_at(table_of([(9000, 0.001), (9000.001, max_flow)]), 10_000) is none
+  expect flow_at(table_of([(0, 0), (9000, 0.001), (9000.001, max_flow)]), 10_000) is none
 }

@@ -1053,7 +1053,7 @@ test "a table that starts above 5 m needs its dry row, even if no reading uses i
   (lowest, highest, reading) =
     each(("251", "254", "2005-01-01T00:00:00Z,252"), ("5.001", "8", "2001-01-01T00:00:00Z,2"))
   expect_bad_data(
-    "ratings: the table from 2004-03-01 starts above 5 m, so add a row for the dry height, with a flow of 0",
+    "ratings: the table from 2004-03-01 starts above 5.000 m, so add a row for the dry height, with a flow of 0",
     "{square_law}\n2004-03-01,{lowest},10\n2004-03-01,{highest},160\n",
     "time,height\n{reading}\n",
   )

@@ -2,6 +2,9 @@
 import time
 import ./units { Flow, Height, Metres }
 
+// A table that starts any higher may be in heights above sea level, so it needs its dry row.
+const max_start_without_dry_row: Metres = 5
+
 pub data Row { height: Height, flow: Flow }
 
 pub type Table {
@@ -12,7 +15,7 @@ pub type Table {
   claim @dry_rows + 2 <= @rows.size
   claim every at, row in @rows { (row.flow == 0) == (at < @dry_rows) }
   claim @rows[@dry_rows].flow < @rows[@rows.size - 1].flow
-  claim @dry_rows > 0 or @rows[0].height > 0
+  claim @dry_rows > 0 or 0 < @rows[0].height <= max_start_without_dry_row
   claim every i in 0..@rows.size {
     every j in i + 1..@rows.size {
       @rows[i].height < @rows[j].height and @rows[i].flow <= @rows[j].flow
@@ -25,6 +28,7 @@ pub type Flaw =
   | too_few_rows
   | no_dry_height
   | flow_never_rises
+  | starts_too_high
 
 Flaw is Shown {
   fn text(self) -> LogLine {
@@ -34,6 +38,7 @@ Flaw is Shown {
       :too_few_rows => "needs at least two rows with a flow above zero"
       :no_dry_height => "has flow at or below 0 m, so it needs a first row with a flow of zero"
       :flow_never_rises => "lists the same flow in every row that flows"
+      :starts_too_high => "starts above {max_start_without_dry_row} m, so add a row for the dry height, with a flow of 0"
     }
   }
 }
@@ -41,7 +46,7 @@ Flaw is Shown {
 spec fn is_flawless(rows: [Row]) -> Bool {
   rows.size >= 2
     and rows[rows.size - 2].flow > 0
-    and (rows[0].flow == 0 or rows[0].height > 0)
+    and (rows[0].flow == 0 or 0 < rows[0].height <= 5)
     and rows.any(row => 0 < row.flow < rows[rows.size - 1].flow)
     and every at in 1..rows.size {
       rows[at - 1].height < rows[at].height and rows[at - 1].flow <= rows[at].flow
@@ -62,6 +67,7 @@ pub fn Table.of(from: time.Date, rows: [Row]) -> Table {
   if rows.size - dry_rows < 2 { fail Flaw.too_few_rows }
   if dry_rows == 0 and rows[0].height <= 0 { fail Flaw.no_dry_height }
   if rows[dry_rows].flow == rows[rows.size - 1].flow { fail Flaw.flow_never_rises }
+  if dry_rows == 0 and rows[0].height > max_start_without_dry_row { fail Flaw.starts_too_high }
 
   Table { from, rows: copy rows, dry_rows }
 }

@@ -24,6 +24,12 @@ test "the river is dry at the highest row with no flow, or else at the gauge's z
   expect table_of([(0, 5), (1, 9)]) fails :no_dry_height
 }
 
+test "a table with no dry row may start at 5 m, and no higher" {
+  expect table_of([(5, 10), (8, 160)]).dry_height() == 0
+  expect table_of([(5.001, 10), (8, 160)]) fails :starts_too_high
+  expect table_of([(250, 0), (251, 10), (254, 160)]).dry_height() == 250
+}
+
 test "a table's first and last heights are inside it" {
   table = table_of([(1, 5), (2, 9)])
   expect table.is_beyond(0.999) and table.is_beyond(2.001)
