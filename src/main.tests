@@ -1058,3 +1058,62 @@ test "a table that starts above 5 m needs its dry row, even if no reading uses i
     "time,height\n{reading}\n",
   )
 }
+
+test "a logger's code for no reading isn't taken for a height" with scenarios {
+  code = each("-9999.000", "99.990")
+  input = """
+    time,height
+    2010-01-01T00:00:00Z,1
+    2010-01-01T01:00:00Z,4
+    2010-01-01T02:00:00Z,{code}
+    2010-01-01T03:00:00Z,4
+    2010-01-01T04:00:00Z,1
+    """
+  expect_bad_data(
+    "the reading at 2010-01-01T02:00:00.000Z is {code} m, more than 20.000 m beyond its table",
+    six_rows,
+    input,
+  )
+}
+
+// The correction would bring it within 20 m, and the later table reaches higher.
+test "a reading is too far out by its own table, and its height as read" with scenarios {
+  expect_bad_data(
+    "the reading at 2010-01-01T06:00:00.000Z is 25.001 m, more than 20.000 m beyond its table",
+    "{six_rows}\n2016-03-01,0.35,0\n2016-03-01,1,8.82\n2016-03-01,9,1500\n",
+    "time,height\n2010-01-01T00:00:00Z,2\n2010-01-01T06:00:00Z,25.001\n2010-01-01T12:00:00Z,2\n",
+    "begins,complete,shift\n2009-01-01,2009-01-01,-0.5\n",
+  )
+}
+
+test "a reading just 20 m beyond its table is an estimate, however it's corrected" with scenarios {
+  rows = """
+    from,height,flow
+    2000-10-01,250,0
+    2000-10-01,251,10
+    2000-10-01,254,160
+    2004-03-01,5,25
+    2004-03-01,10,100
+    """
+  input = """
+    time,height
+    2001-01-01T00:00:00Z,252
+    2001-01-02T00:00:00Z,230
+    2001-01-03T00:00:00Z,274
+    2005-01-01T00:00:00Z,7
+    2005-01-02T00:00:00Z,-15
+    2005-01-03T00:00:00Z,30
+    """
+  expected = """
+    time,height,table,shift,old_flow,old_basis,new_flow,new_basis
+    2001-01-01T00:00:00Z,252.000,2000-10-01,0.000,60.000,table,40.000,table
+    2001-01-02T00:00:00Z,230.000,2000-10-01,0.000,0.000,estimate,0.000,estimate
+    2001-01-03T00:00:00Z,274.000,2000-10-01,0.000,1160.000,estimate,5760.000,estimate
+    2005-01-01T00:00:00Z,7.000,2004-03-01,0.000,55.000,table,49.000,table
+    2005-01-02T00:00:00Z,-15.000,2004-03-01,0.000,0.000,estimate,0.000,estimate
+    2005-01-03T00:00:00Z,30.000,2004-03-01,1.000,400.000,estimate,961.000,estimate
+
+    """
+  changes = "begins,complete,shift\n2005-01-03,2005-01-03,1\n"
+  expect_corrected("convert", changes, input, CommandResult { stdout: expected }, rows)
+}
