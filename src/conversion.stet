@@ -124,6 +124,11 @@ spec fn agrees_with_rows(table: Table, height: Height, flow: CubicMetresPerSecon
   }
 }
 
+spec fn is_within_20_metres(table: Table, height: Height) -> Bool {
+  table.rows.any(row => row.height - 20 <= height)
+    and table.rows.any(row => height <= row.height + 20)
+}
+
 spec fn is_converted(tables: [Table], schedule: Schedule, conversion: Conversion) -> Bool {
   tables.get(conversion.table_index) is some(table)
     and is_in_force(table, tables, time.date(conversion.reading.time))
@@ -146,6 +151,13 @@ pub fn convert(tables: [Table], schedule: Schedule, readings: [Reading]) -> List
   claim if succeeds { result.map(conversion => conversion.reading) == readings }
   claim if succeeds {
     every conversion in result { is_converted(tables, schedule, conversion) }
+  }
+
+  // No flow is ever given for a reading that's more than 20 m beyond its table, as read.
+  claim if succeeds {
+    every conversion in result {
+      is_within_20_metres(tables[conversion.table_index], conversion.reading.height)
+    }
   }
 
   // A record is refused only for one of its own readings, and for the reason that's given.
