@@ -19,6 +19,7 @@ None.
 11. Once a fading correction is complete, and until the next begins, water at or above its `fade_to` gets
     just the flow and the mark that it would get with no corrections.
 12. A correction without a fade is the same at every height.
+13. No flow is ever given for a reading more than 20 m beyond its table, as read.
 
 ## Other rules
 - A table needs two rows with different flows above zero, even if no reading uses it. Neighbouring rows

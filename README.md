@@ -102,6 +102,10 @@ with exit code 1, no output, and a message that says what's wrong and where.
 - **A table that has no row with a flow of 0, and whose lowest row is above 5 m,** even if no reading uses
   it. Its heights may be above sea level, so add a row for the dry height. Exactly 5 m is accepted.
   Elevations of 5 m or less still need their dry row: without it they're accepted, and get wrong flows.
+- **A reading more than 20 m below the lowest row of its own table, or more than 20 m above the highest,**
+  by its height as read. It's likely to be a logger's code for "no reading", such as -9999 or 99.99. Remove
+  its line, and use `--max-gap` to say how long a gap can be bridged. Exactly 20 m is accepted, as an
+  estimate. A code within 20 m of the table, such as -9.99, is still taken as a height.
 
 ## What's proved
 These hold for all tables, corrections and readings that the program accepts. The proofs begin once the
@@ -180,8 +184,9 @@ other wrong flow would pass. Given that those checks pass, it's proved that:
 - Each reading is converted once, by both methods with the newest table that had begun by its date.
 - The old method gives a listed height exactly its listed flow. Any other height gets no less than
   the rows below it, and no more than the rows above.
-- A record that has been read is refused only for a reading that's older than every table, one that
-  the new method refuses, or one above its table to which the C module gave over 100,000,000 m3/s.
+- No flow is given for a reading that's more than 20 m beyond its table, as read.
+- A record that has been read is refused only for such a reading, one that's older than every table, one
+  that the new method refuses, or one above its table to which the C module gave over 100,000,000 m3/s.
 
 ## What's only tested
 These are compared with plain versions, on generated inputs:

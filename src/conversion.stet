@@ -4,7 +4,7 @@ import ./corrections { Schedule }
 import ./curve
 import ./legacy { Legacy, OldTable }
 import ./marked { Marked }
-import ./rating { Table }
+import ./rating { Table, max_beyond }
 import ./units { CubicMetresPerSecond, Flow, Height, Shift, max_flow }
 
 pub data Reading { time: Moment, height: Height }
@@ -30,12 +30,13 @@ pub spec fn is_marked_if_above(conversion: Conversion) -> Bool {
     and (conversion.new_flow.is_estimate or not conversion.is_new_above_table)
 }
 
-pub type Unconvertible = no_table(Reading) | too_high(Reading)
+pub type Unconvertible = no_table(Reading) | too_far(Reading) | too_high(Reading)
 
 Unconvertible is Shown {
   fn text(self) -> LogLine {
     match self {
       :no_table(reading) => "the reading at {reading.time} is older than every table"
+      :too_far(reading) => "the reading at {reading.time} is {reading.height} m, more than {max_beyond} m beyond its table"
       :too_high(reading) => "the reading at {reading.time} would be over {max_flow} m3/s"
     }
   }
@@ -165,6 +166,13 @@ pub fn convert(tables: [Table], schedule: Schedule, readings: [Reading]) -> List
     readings.has(refused) and tables.all(table => time.date(refused.time) < table.from)
   }
 
+  claim if fails :too_far(refused) {
+    readings.has(refused) and any table in tables {
+      is_in_force(table, tables, time.date(refused.time))
+        and not is_within_20_metres(table, refused.height)
+    }
+  }
+
   claim if fails :too_high(refused) {
     is_old_flow_too_great = any Legacy.convert returned given {
       any at, answer in given { readings.get(at) == refused and answer.flow > max_flow.units }
@@ -190,6 +198,8 @@ pub fn convert(tables: [Table], schedule: Schedule, readings: [Reading]) -> List
     answer = answers[at]
     table_index = Size.of(answer.table_index) else fail Unconvertible.no_table(reading)
     table = tables[table_index]
+    if table.is_far_beyond(reading.height) { fail Unconvertible.too_far(reading) }
+
     old_value =
       Flow.of(CubicMetresPerSecond.units(answer.flow)) else fail Unconvertible.too_high(reading)
 

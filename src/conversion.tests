@@ -47,7 +47,12 @@ test "both methods change table at midnight UTC, and the correction ends there" 
 
 test "a reading is refused if it has no table, or too great a flow" {
   expect convert([], Schedule(), [reading_at("2000-01-01T00:00:00Z", 1)]) fails :no_table(_)
-  expect convert_one(4000, shift: 0) fails :too_high(_)
+  expect convert_one(4, shift: 3996) fails :too_high(_)
+}
+
+test "a reading is refused if it's more than 20 m beyond the table, as read" {
+  expect convert_one(each(-19.001, 24.001, 4000), shift: each(-1, 0, 1)) fails :too_far(_)
+  expect convert_one(each(-19, -9.99, 24), shift: each(-1, 0, 1)).new_flow.is_estimate
 }
 
 // The correction keeps the new flow inside the table, so only the old one can be too great.

@@ -24,8 +24,11 @@ const readings = """
   2002-10-01T00:00:00Z,0.5
   """
 
+// Its curve passes the greatest flow within a metre of its top.
+const steep = "from,height,flow\n2000-01-01,1,10\n2000-01-01,2,10000000"
+
 fn with_tool(scene: fn()) {
-  inputs = [("ratings", ratings), ("shifts", shifts), ("readings", readings)]
+  inputs = [("ratings", ratings), ("steep", steep), ("shifts", shifts), ("readings", readings)]
   scenarios.run(main, autostart: false, files: inputs.map(x => (x.0, x.1.bytes)), scene)
 }
 
@@ -69,6 +72,12 @@ test "bad data is refused before anything is printed" with scenarios {
     expect run_command("convert ratings -", input: "time,height\n1999-12-31T23:59:59Z,1")
       == refusal(1, "the reading at 1999-12-31T23:59:59.000Z is older than every table")
     expect run_command("convert ratings -", input: "{readings}\n2003-01-01T00:00:00Z,9999")
+      == refusal(
+        1,
+        "the reading at 2003-01-01T00:00:00.000Z is 9999.000 m, more than 20.000 m beyond its table",
+      )
+
+    expect run_command("convert steep -", input: "time,height\n2003-01-01T00:00:00Z,9")
       == refusal(1, "the reading at 2003-01-01T00:00:00.000Z would be over 100000000.000 m3/s")
 
     write_file("latin", [0xe9])
@@ -768,6 +777,7 @@ test "floods refuses what convert does, in the same words" with scenarios {
     ("ratings readings --corrections ratings", ""),
     ("ratings -", "time,height\n1999-12-31T23:59:59Z,1"),
     ("ratings -", "{readings}\n2003-01-01T00:00:00Z,9999"),
+    ("steep -", "time,height\n2003-01-01T00:00:00Z,9"),
   )
 
   with_tool(() => {

@@ -5,6 +5,9 @@ import ./units { Flow, Height, Metres }
 // A table that starts any higher may be in heights above sea level, so it needs its dry row.
 const max_start_without_dry_row: Metres = 5
 
+// A reading that's any further beyond its table is likely to be a logger's code for "no reading".
+pub const max_beyond: Metres = 20
+
 pub data Row { height: Height, flow: Flow }
 
 pub type Table {
@@ -94,4 +97,8 @@ pub fn Table.is_beyond(self, height: Metres) -> Bool {
   claim result == (@rows.all(row => height < row.height) or @rows.all(row => height > row.height))
 
   height < @rows[0].height or @is_above(height)
+}
+
+pub fn Table.is_far_beyond(self, height: Height) -> Bool {
+  height < @rows[0].height - max_beyond or @is_above(height - max_beyond)
 }
