@@ -1127,3 +1127,32 @@ test "a reading just 20 m beyond its table is an estimate, however it's correcte
   changes = "begins,complete,shift\n2005-01-03,2005-01-03,1\n"
   expect_corrected("convert", changes, input, CommandResult { stdout: expected }, rows)
 }
+
+test "misspelled fade headings aren't ignored" with scenarios {
+  expect_bad_data(
+    "shifts: the heading \"fade from\" has to be fade_from or fade_to, or not contain \"fade\"",
+    six_rows,
+    "time,height\n2010-01-01T00:00:00Z,4.5\n",
+    "begins,complete,shift,fade from,fade to\n2008-12-01,2009-02-01,0.18,1.5,3.5\n",
+  )
+}
+
+test "a fade's headings may have capitals, and notes and readings may mention fades"
+    with scenarios {
+  changes = """
+    begins,complete,shift,Fade_From,FADE_TO,note
+    2008-12-01,2009-02-01,0.18,1.5,3.5,"dredged\rfades in a flood"
+    """
+  input = """
+    time,height,signal fade
+    2010-01-01T00:00:00-08:00,2.5,no
+    2010-01-01T09:00:00Z,4.5,yes
+    """
+  expected = """
+    time,height,table,shift,old_flow,old_basis,new_flow,new_basis
+    2010-01-01T08:00:00Z,2.500,2005-10-01,0.090,100.000,table,107.241,table
+    2010-01-01T09:00:00Z,4.500,2005-10-01,0.000,391.667,table,373.275,table
+
+    """
+  expect_corrected("convert", changes, input, CommandResult { stdout: expected })
+}
