@@ -231,6 +231,51 @@ test "a note in quotes may have commas, quotes, dates and several lines" {
   expect parse_readings(text) == parse_readings(three_readings)
 }
 
+table Lead | letters: Str | is_blank: Bool {
+  nothing  | ""           | true
+  space    | " "          | true
+  word     | "no "        | false
+  letter   | "x"          | false
+}
+
+table Tail   | letters: Str | ends_a_column: Bool {
+  from       | "_from"      | true
+  to         | "_TO "       | true
+  nothing    | ""           | false
+  spaced     | " from"      | false
+  hyphened   | "-to"        | false
+  joined     | "To"         | false
+  with_unit  | "_from (m)"  | false
+  hard_space | "_to\u{a0}"  | false
+}
+
+test "a heading that has fade in it is used or refused in the corrections, and ignored elsewhere" (
+  capitals: [Bool; 4],
+  column: NoteColumn,
+) {
+  (lead, tail, cell) = (each(Lead.all), each(Tail.all), each("", "2"))
+  word = List.filled_by(4, at => (if capitals[at] { "FADE" } else { "fade" })[at..at + 1]).join("")
+  heading = "{lead.letters}{word}{tail.letters}"
+  notes: List<Text> = [heading, cell, cell, cell]
+
+  outcome = refusal(() => schedule_of(with_notes(three_corrections, column, notes)))
+  if not (lead.is_blank and tail.ends_a_column) {
+    expect outcome.starts_with("the heading \"{heading}\" ")
+  } else if cell == "" {
+    expect outcome == "accepted"
+  } else {
+    expect outcome == "line 2: only one of fade_from and fade_to is given"
+  }
+
+  expect parse_tables(with_notes(three_rows, column, notes)) == parse_tables(three_rows)
+  expect parse_readings(with_notes(three_readings, column, notes)) == parse_readings(three_readings)
+}
+
+test "the first misspelled fade heading is the one quoted, even with no lines below it" {
+  expect refusal(() => schedule_of("fade_to,begins,Faded,complete,faded,shift,fade from"))
+    == "the heading \"Faded\" has to be fade_from or fade_to, or not contain \"fade\""
+}
+
 test "a lone flow is read just as a table's is" {
   for text in [
     "50", "+.5", "5.", " 50", "5e1", "5E-01", "1.0001", "1.0000", "-1", "100000001", "",
