@@ -106,6 +106,9 @@ with exit code 1, no output, and a message that says what's wrong and where.
   by its height as read. It's likely to be a logger's code for "no reading", such as -9999 or 99.99. Remove
   its line, and use `--max-gap` to say how long a gap can be bridged. Exactly 20 m is accepted, as an
   estimate. A code within 20 m of the table, such as -9.99, is still taken as a height.
+- **A heading in the corrections that contains "fade", in any capitals, and isn't `fade_from` or `fade_to`,**
+  even if its cells are empty. Those two may have capitals, and spaces around them. Other columns are
+  ignored, as is such a heading in the ratings or the readings, so a slip such as `fdae_from` isn't seen.
 
 ## What's proved
 These hold for all tables, corrections and readings that the program accepts. The proofs begin once the

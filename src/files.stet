@@ -25,6 +25,10 @@ RatingLine is csv.Csv
 CorrectionLine is csv.Csv
 FlowLine is csv.Csv
 
+// What a file's columns need, beyond cells of the right types.
+data Columns { may_fade: Bool = false }
+
+const fade_columns: [Str] = ["fade_from", "fade_to"]
 const cell_ends = ascii_set(",\n")
 
 // This goes by shape, since csv reads more forms of a time than `time.parse` does.
@@ -46,16 +50,28 @@ fn refuse_hidden_lines(row: [Text], line: Size) {
   }
 }
 
+fn column_named(heading: Str) -> Text { heading.trim().lower_ascii() }
+
+// The fade's columns are optional, so a misspelled one would pass for a column to ignore.
+fn refuse_misspelled_fades(headings: [Text]) {
+  for heading in headings {
+    name = column_named(heading)
+    if name.contains("fade") and not fade_columns.has(name) {
+      fail BadFile {
+        message: "the heading {quoted_line(heading)} has to be fade_from or fade_to, or not contain \"fade\"",
+      }
+    }
+  }
+}
+
 // Calls `handle` with each record and the number of its line.
-fn each_record<T: csv.Csv + Owned>(
-  text: Str,
-  optional_columns: [Str],
-  handle: fn(T, Size) fails BadFile,
-) {
+fn each_record<T: csv.Csv + Owned>(text: Str, columns: Columns, handle: fn(T, Size) fails BadFile) {
+  optional_columns = if columns.may_fade { fade_columns } else { [] }
   {
     var reader = csv.named_reader(text, ',')
     refuse_hidden_lines(reader.names, reader.line)
-    reader.rename_columns(name => name.trim().lower_ascii())
+    if columns.may_fade { refuse_misspelled_fades(reader.names) }
+    reader.rename_columns(column_named)
 
     // Without this test, an empty file or a lone line of data would pass for a file of no records.
     for name in csv.column_names<T>() {
@@ -90,7 +106,7 @@ pub fn parse_flow(text: Str) -> Flow? {
 // The lines that share a date are one table.
 pub fn parse_tables(text: Str) -> List<Table> {
   var rows_by_date = Map<time.Date, List<Row>>()
-  each_record<RatingLine>(text, [], (line, _) => {
+  each_record<RatingLine>(text, Columns {}, (line, _) => {
     rows_by_date.get_or_insert(line.from, []).push(Row { height: line.height, flow: line.flow })
   })
 
@@ -137,7 +153,7 @@ pub fn parse_corrections(text: Str, tables: [Table]) -> Schedule {
   }
 
   var schedule = Schedule()
-  each_record<CorrectionLine>(text, ["fade_from", "fade_to"], (entry, line) => {
+  each_record<CorrectionLine>(text, Columns { may_fade: true }, (entry, line) => {
     begins = entry.begins.start_of_day()
     complete = entry.complete.start_of_day()
     if complete < begins {
@@ -161,7 +177,7 @@ pub fn parse_readings(text: Str) -> List<Reading> {
   claim if succeeds { conversion.is_in_order(result) }
 
   var readings = List<Reading>()
-  each_record<ReadingLine>(text, [], (entry, line) => {
+  each_record<ReadingLine>(text, Columns {}, (entry, line) => {
     // An offset can carry a time past the calendar's ends, where it would be given the wrong date.
     if not (time.min_millis <= entry.time.ms() <= time.max_millis) {
       fail BadFile { message: "line {line}: the time is outside the years 0 to 9999 in UTC" }
