@@ -1156,3 +1156,29 @@ test "a fade's headings may have capitals, and notes and readings may mention fa
     """
   expect_corrected("convert", changes, input, CommandResult { stdout: expected })
 }
+
+test "a table's date doesn't lose its offset" with scenarios {
+  rows = """
+    from,height,flow
+    2000-10-01,1,10
+    2000-10-01,2,40
+    2010-01-02-08:00,1,20
+    2010-01-02-08:00,2,80
+    """
+  expect_bad_data(
+    "ratings: line 4: from: a date can't have an offset, since days begin at midnight UTC",
+    rows,
+    "time,height\n2010-01-02T01:00:00Z,1\n",
+  )
+}
+
+test "a correction's dates don't lose their offsets" with scenarios {
+  (dates, column) =
+    each(("2010-01-02+10:00,2010-02-01", "begins"), ("2010-01-02,2010-02-01Z", "complete"))
+  expect_bad_data(
+    "shifts: line 2: {column}: a date can't have an offset, since days begin at midnight UTC",
+    six_rows,
+    "time,height\n2010-01-02T01:00:00Z,1\n",
+    "begins,complete,shift\n{dates},0.1\n",
+  )
+}
