@@ -276,6 +276,45 @@ test "the first misspelled fade heading is the one quoted, even with no lines be
     == "the heading \"Faded\" has to be fade_from or fade_to, or not contain \"fade\""
 }
 
+data Offset { is_west: Bool, hours: Int where 0 <= it <= 14, minutes: Int where 0 <= it <= 59 }
+
+fn Offset.text(self) -> Text {
+  "{if @is_west { "-" } else { "+" }}{@hours.zero_pad(2)}:{@minutes.zero_pad(2)}"
+}
+
+test "in every column of dates, a date is read as its own day, unless it has an offset" (
+  day: time.Date,
+  drawn: Offset,
+) {
+  clock = each("", "T00:00:00", " 00:00:00.000")
+  offset = each("", "Z", "{drawn.text()}")
+  cell = each("{day}{clock}{offset}", " {day}{clock}{offset}\t", "\"{day}{clock}{offset}\"")
+
+  rows = "height, From ,flow\n1,{day},5\n2,{cell},9"
+  tables = [table_of([(1, 5), (2, 9)], "{day}")]
+  begins = "Complete,shift,Begins\n{day},1,{cell}"
+  complete = "Complete,shift,Begins\n{cell},1,{day}"
+
+  if offset == "" {
+    expect parse_tables(rows) == tables
+    for text in [begins, complete] {
+      expect parse_corrections(text, tables).corrections
+        == [Correction { begins: day.start_of_day(), complete: day.start_of_day(), shift: 1 }]
+    }
+  } else {
+    reason = "a date can't have an offset, since days begin at midnight UTC"
+    expect refusal(() => parse_tables(rows)) == "line 3: from: {reason}"
+    expect refusal(() => parse_corrections(begins, tables)) == "line 2: begins: {reason}"
+    expect refusal(() => parse_corrections(complete, tables)) == "line 2: complete: {reason}"
+  }
+}
+
+test "a cell that's no date isn't said to have an offset" {
+  cell = each("", "Z", "-08:00", "2000-1-1", "01-Jan-2000", "2000-01-01T06:00:00", "2000-01-0é")
+  expect refusal(() => parse_tables("from,height,flow\n{cell},1,5"))
+    .contains("line 2: from: must be")
+}
+
 test "a lone flow is read just as a table's is" {
   for text in [
     "50", "+.5", "5.", " 50", "5e1", "5E-01", "1.0001", "1.0000", "-1", "100000001", "",
