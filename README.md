@@ -109,6 +109,8 @@ with exit code 1, no output, and a message that says what's wrong and where.
 - **A heading in the corrections that contains "fade", in any capitals, and isn't `fade_from` or `fade_to`,**
   even if its cells are empty. Those two may have capitals, and spaces around them. Other columns are
   ignored, as is such a heading in the ratings or the readings, so a slip such as `fdae_from` isn't seen.
+- **A table's or a correction's date that has any offset,** as in `2010-01-02-08:00` or `2010-01-02Z`. Their
+  days begin at midnight UTC. A reading's time may have an offset.
 
 ## What's proved
 These hold for all tables, corrections and readings that the program accepts. The proofs begin once the

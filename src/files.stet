@@ -26,9 +26,10 @@ CorrectionLine is csv.Csv
 FlowLine is csv.Csv
 
 // What a file's columns need, beyond cells of the right types.
-data Columns { may_fade: Bool = false }
+data Columns { dates: [Str] = [], may_fade: Bool = false }
 
 const fade_columns: [Str] = ["fade_from", "fade_to"]
+const offset_starts = ascii_set("Z+-")
 const cell_ends = ascii_set(",\n")
 
 // This goes by shape, since csv reads more forms of a time than `time.parse` does.
@@ -64,6 +65,22 @@ fn refuse_misspelled_fades(headings: [Text]) {
   }
 }
 
+fn is_date_with_offset(cell: Str) -> Bool {
+  day = cell.first_bytes("YYYY-MM-DD".size)
+  time.Date.parse(day) is not none and cell.bytes[day.size..].find_in(offset_starts) is not none
+}
+
+// This looks at the cells as they're written, since csv reads such a date and drops its offset.
+fn refuse_offsets(reader: csv.Reader, date_columns: [Str]) {
+  for name in date_columns {
+    if reader.get(name) is some(cell) and is_date_with_offset(cell.trim()) {
+      fail BadFile {
+        message: "line {reader.line}: {name}: a date can't have an offset, since days begin at midnight UTC",
+      }
+    }
+  }
+}
+
 // Calls `handle` with each record and the number of its line.
 fn each_record<T: csv.Csv + Owned>(text: Str, columns: Columns, handle: fn(T, Size) fails BadFile) {
   optional_columns = if columns.may_fade { fade_columns } else { [] }
@@ -83,6 +100,7 @@ fn each_record<T: csv.Csv + Owned>(text: Str, columns: Columns, handle: fn(T, Si
     options = csv.RecordOptions { allow_missing: optional_columns, trim_cells: true }
     while reader.next() {
       refuse_hidden_lines(reader.row, reader.line)
+      refuse_offsets(reader, columns.dates)
       handle(reader.decode<T>(options), reader.line)
     }
   } catch e {
@@ -106,7 +124,7 @@ pub fn parse_flow(text: Str) -> Flow? {
 // The lines that share a date are one table.
 pub fn parse_tables(text: Str) -> List<Table> {
   var rows_by_date = Map<time.Date, List<Row>>()
-  each_record<RatingLine>(text, Columns {}, (line, _) => {
+  each_record<RatingLine>(text, Columns { dates: ["from"] }, (line, _) => {
     rows_by_date.get_or_insert(line.from, []).push(Row { height: line.height, flow: line.flow })
   })
 
@@ -153,7 +171,8 @@ pub fn parse_corrections(text: Str, tables: [Table]) -> Schedule {
   }
 
   var schedule = Schedule()
-  each_record<CorrectionLine>(text, Columns { may_fade: true }, (entry, line) => {
+  columns = Columns { dates: ["begins", "complete"], may_fade: true }
+  each_record<CorrectionLine>(text, columns, (entry, line) => {
     begins = entry.begins.start_of_day()
     complete = entry.complete.start_of_day()
     if complete < begins {
