@@ -1182,3 +1182,11 @@ test "a correction's dates don't lose their offsets" with scenarios {
     "begins,complete,shift\n{dates},0.1\n",
   )
 }
+
+test "ditto marks don't hide a flood behind a lone carriage return" with scenarios {
+  expect_bad_data(
+    "standard input: line 2: a quote isn't closed on its line, and takes in another line of data",
+    six_rows,
+    "time,height,note\n2010-01-02T00:00:00Z,1,\"\r2010-01-03T00:00:00Z,6,\"\n",
+  )
+}
