@@ -163,12 +163,14 @@ table Scrap | letters: Str {
 }
 
 // Adds a column to a file, with the first note as its heading.
-fn with_notes(plain: Str, column: NoteColumn, notes: [Text]) -> Text {
+// `ending` is for the lines that end inside quotes.
+fn with_notes(plain: Str, column: NoteColumn, notes: [Text], ending: Str = "\n") -> Text {
   var text = ""
   for at, line in plain.lines() {
     var cells = line.split(',').map(cell => "{cell}")
     cells.insert(column, notes[at])
-    text.add("{cells.join(",")}\n")
+    text.add(cells.join(","))
+    text.add(if text.count("\"") % 2 == 1 { ending } else { "\n" })
   }
 
   text
@@ -207,17 +209,40 @@ test "whatever is typed in the notes, a file is read whole or refused" (
     notes[closes].add("\"")
   }
 
-  expect is_same_or_refused(three_rows, with_notes(three_rows, column, notes), parse_tables)
+  ending = each("\n", "\r\n", "\r")
+  expect is_same_or_refused(three_rows, with_notes(three_rows, column, notes, ending), parse_tables)
   expect is_same_or_refused(
     three_corrections,
-    with_notes(three_corrections, column, notes),
+    with_notes(three_corrections, column, notes, ending),
     schedule_of,
   )
   expect is_same_or_refused(
     three_readings,
-    with_notes(three_readings, column, notes),
+    with_notes(three_readings, column, notes, ending),
     parse_readings,
   )
+}
+
+// What each of the three files says of one note, which is quoted as CSV asks.
+fn outcomes_with(note: Str, row: Size, column: NoteColumn) -> [Text; 3] {
+  var notes: List<Text> = ["", "", "", ""]
+  notes[row] = "\"{note.replace("\"", "\"\"")}\""
+  [
+    refusal(() => parse_tables(with_notes(three_rows, column, notes))),
+    refusal(() => schedule_of(with_notes(three_corrections, column, notes))),
+    refusal(() => parse_readings(with_notes(three_readings, column, notes))),
+  ]
+}
+
+test "a note is accepted or refused alike, however its lines end" (
+  column: NoteColumn,
+  typed: [List<Scrap>; 3],
+) {
+  lines = typed.map(scraps => scraps.map(scrap => scrap.letters).join(""))
+  (first, second) = (each("\n", "\r\n", "\r"), each("\n", "\r\n", "\r"))
+  row = each(0, 2)
+  expect outcomes_with("{lines[0]}{first}{lines[1]}{second}{lines[2]}", row, column)
+    == outcomes_with(lines.join("\n"), row, column)
 }
 
 test "a note in quotes may have commas, quotes, dates and several lines" {
