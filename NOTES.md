@@ -20,6 +20,7 @@ None.
     just the flow and the mark that it would get with no corrections.
 12. A correction without a fade is the same at every height.
 13. No flow is ever given for a reading more than 20 m beyond its table, as read.
+14. The check for ditto marks treats every kind of line ending alike.
 
 ## Other rules
 - A table needs two rows with different flows above zero, even if no reading uses it. Neighbouring rows
@@ -77,6 +78,5 @@ None.
   the C module can't overflow. A number with more than three places is refused, and not rounded.
 - Nothing is skipped. A line that can't be read, a reading older than every table, or one whose flow
   would be over that limit stops the command before it prints anything.
-- Other columns are ignored, and a quoted note may have several lines. But then it's refused if it has
-  two or more commas, and a date at the start of a line or after a comma. Two ditto marks (`"`) make
-  such a note out of the data between them.
+- Other columns are ignored, and a quoted note may have several lines, unless it looks like the data that
+  two ditto marks would hide, as README.md describes.

@@ -111,6 +111,9 @@ with exit code 1, no output, and a message that says what's wrong and where.
   ignored, as is such a heading in the ratings or the readings, so a slip such as `fdae_from` isn't seen.
 - **A table's or a correction's date that has any offset,** as in `2010-01-02-08:00` or `2010-01-02Z`. Their
   days begin at midnight UTC. A reading's time may have an offset.
+- **A quoted cell that has taken in a line of data,** as two ditto marks (`"`) do, in any of the three files.
+  That's a cell of several lines, with two or more commas, and a date at the start of a line or after a
+  comma. A line feed, a carriage return, or both together end a line.
 
 ## What's proved
 These hold for all tables, corrections and readings that the program accepts. The proofs begin once the

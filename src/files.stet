@@ -30,7 +30,8 @@ data Columns { dates: [Str] = [], may_fade: Bool = false }
 
 const fade_columns: [Str] = ["fade_from", "fade_to"]
 const offset_starts = ascii_set("Z+-")
-const cell_ends = ascii_set(",\n")
+const line_ends = ascii_set("\n\r")
+const cell_ends = ascii_set(",\n\r")
 
 // This goes by shape, since csv reads more forms of a time than `time.parse` does.
 fn begins_like_a_date(text: Str) -> Bool {
@@ -42,7 +43,7 @@ fn begins_like_a_date(text: Str) -> Bool {
 // note of several lines, it has the commas of two or more other columns, one of which is a date.
 fn refuse_hidden_lines(row: [Text], line: Size) {
   for cell in row {
-    if not cell.has('\n') or cell.count(",") < 2 { continue }
+    if cell.find_in(line_ends) is none or cell.count(",") < 2 { continue }
     if cell.split_in(cell_ends).any(piece => begins_like_a_date(piece.trim())) {
       fail BadFile {
         message: "line {line}: a quote isn't closed on its line, and takes in another line of data",
