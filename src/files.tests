@@ -152,6 +152,17 @@ test "a stray quote in the header doesn't hide the data" {
     == "line 1: a quote isn't closed on its line, and takes in another line of data"
 }
 
+test "the line that's given is the ditto mark's own, after a note of two lines in its row" {
+  text = """
+    time,height,note,by
+    2000-06-01T00:00:00Z,1,"silt
+    and gravel","
+    2000-06-02T00:00:00Z,9,,"
+    """
+  expect refusal(() => parse_readings(text))
+    == "line 3: a quote isn't closed on its line, and takes in another line of data"
+}
+
 type NoteColumn = Int where 0 <= it <= 2
 
 table Scrap | letters: Str {
