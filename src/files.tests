@@ -163,6 +163,22 @@ test "the line that's given is the ditto mark's own, after a note of two lines i
     == "line 3: a quote isn't closed on its line, and takes in another line of data"
 }
 
+type Break = Int where 0 <= it <= 2
+
+// Lines are numbered by their line feeds, as in every other message.
+test "whatever notes come before a ditto mark, the line that's given is its own" (
+  breaks: [List<Break>; 4],
+) {
+  notes = breaks.map(drawn => "\"silt{drawn.map(at => ["\n", "\r\n", "\r"][at]).join("sand")}\"")
+  header = "time,height,note,more,by\n"
+  before = each(
+    "time,height,{notes[0]},more,",
+    "{header}2000-06-01T00:00:00Z,1,{notes[0]},{notes[1]},\n2000-06-02T00:00:00Z,1,{notes[2]},{notes[3]},",
+  )
+  text = "{before}\"{each("\n", "\r\n", "\r")}2000-06-03T00:00:00Z,9,,,\"\n"
+  expect refusal(() => parse_readings(text)).starts_with("line {before.count("\n") + 1}: a quote ")
+}
+
 type NoteColumn = Int where 0 <= it <= 2
 
 table Scrap | letters: Str {
