@@ -80,3 +80,4 @@ None.
   would be over that limit stops the command before it prints anything.
 - Other columns are ignored, and a quoted note may have several lines, unless it looks like the data that
   two ditto marks would hide, as README.md describes.
+- Every message numbers a file's lines by its line feeds, so a lone carriage return in a note adds none.

@@ -113,7 +113,7 @@ with exit code 1, no output, and a message that says what's wrong and where.
   days begin at midnight UTC. A reading's time may have an offset.
 - **A quoted cell that has taken in a line of data,** as two ditto marks (`"`) do, in any of the three files.
   That's a cell of several lines, with two or more commas, and a date at the start of a line or after a
-  comma. A line feed, a carriage return, or both together end a line.
+  comma. A lone carriage return counts as a line ending. The message gives the line where the quote opens.
 
 ## What's proved
 These hold for all tables, corrections and readings that the program accepts. The proofs begin once the

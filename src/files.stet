@@ -41,10 +41,11 @@ fn begins_like_a_date(text: Str) -> Bool {
 
 // Two stray quotes, such as ditto marks, make one valid cell of all that's between them. Unlike a
 // note of several lines, it has the commas of two or more other columns, one of which is a date.
-fn refuse_hidden_lines(row: [Text], line: Size) {
-  for cell in row {
+fn refuse_hidden_lines(row: [Text], first_line: Size) {
+  for at, cell in row {
     if cell.find_in(line_ends) is none or cell.count(",") < 2 { continue }
     if cell.split_in(cell_ends).any(piece => begins_like_a_date(piece.trim())) {
+      line = first_line + row[..at].sum(earlier => earlier.count("\n"))
       fail BadFile {
         message: "line {line}: a quote isn't closed on its line, and takes in another line of data",
       }
