@@ -212,9 +212,10 @@ These are compared with plain versions, on generated inputs:
   that a peak's time is the first at which it was reached, and writing the cells as text.
 
 Parsing the files, the command line, passing the results to the output, and making up records are
-tested on examples and some generated inputs. A script runs a million readings through the built
-program, and checks the report's totals and its volumes' marks against the listing. Another does so
-for each flood's start, end, peaks and excesses, and ranks a million floods. A third checks that with
-fades, low water keeps its whole shift and high water gets none.
+tested on examples and some generated inputs. That includes refusing misspelled fade headings, dates with
+offsets, and ditto marks, whatever the line endings. A script runs a million readings through the
+built program, and checks the report's totals and its volumes' marks against the listing. Another does
+so for each flood's start, end, peaks and excesses, and ranks a million floods. A third checks that
+with fades, low water keeps its whole shift and high water gets none.
 
-NOTES.md has the open questions and the smaller rules, and REVIEWS.md has a reviewer's questions.
+NOTES.md has any open questions and the smaller rules, and REVIEWS.md has a reviewer's questions.

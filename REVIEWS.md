@@ -1,5 +1,8 @@
 # Reviews
 
+The owner has answered questions 1 to 16. The inputs in 1, 2, 6 and 16, and a date with an offset in 13,
+are now refused, as README.md says under "Bad data". All the rest stays as it is.
+
 ## 2027-01-07, at d94c777
 **No bug found.**
 
