@@ -1,8 +1,10 @@
 // These tests run the real main, and the real C code, on a simulated machine.
-import server/scenarios { CommandResult, run_command, start_command, write_file }
+import server/scenarios { CommandResult, run_command, start_command }
+
+with scenarios
 
 // The first table follows `flow = 10 * height ^ 2`, and the second is half as much again.
-const ratings = """
+const two_tables = """
   from,height,flow
   2000-01-01,1,10
   2000-01-01,4,160
@@ -10,12 +12,12 @@ const ratings = """
   2002-10-01,4,240
   """
 
-const shifts = """
+const scoured = """
   begins,complete,shift
   2001-01-01,2001-01-11,0.5
   """
 
-const readings = """
+const five_readings = """
   time,height
   2000-06-01T00:00:00Z,1
   2000-06-01T06:00:00.25+02:00,2
@@ -24,19 +26,46 @@ const readings = """
   2002-10-01T00:00:00Z,0.5
   """
 
+const usual_files = Files { ratings: two_tables, readings: five_readings, corrections: scoured }
+
 // Its curve passes the greatest flow within a metre of its top.
 const steep = "from,height,flow\n2000-01-01,1,10\n2000-01-01,2,10000000"
 
-fn with_tool(scene: fn()) {
-  inputs = [("ratings", ratings), ("steep", steep), ("shifts", shifts), ("readings", readings)]
-  scenarios.run(main, autostart: false, files: inputs.map(x => (x.0, x.1.bytes)), scene)
+// Each is saved under its field's name, for a command line to use.
+data Files { ratings: [u8] = [], readings: [u8] = [], corrections: [u8] = "begins,complete,shift" }
+
+fn with_files(files: Files, scene: fn()) {
+  Files { ratings, readings, corrections } = files
+  saved: [(Str, [u8])] = [
+    ("ratings", ratings),
+    ("readings", readings),
+    ("corrections", corrections),
+  ]
+  scenarios.run(main, autostart: false, files: saved, scene)
 }
 
-fn refusal(exit_code: u8, message: Str) -> CommandResult {
+// If the command line has a `-`, the readings are on standard input, and not in their file.
+fn run_tool(command_line: Str, files: Files = Files {}) -> CommandResult {
+  is_piped = command_line.words().has("-")
+  input = if is_piped { files.readings } else { [] }
+  saved = if is_piped { Files { ..files, readings: [] } } else { files }
+
+  var outcome: CommandResult? = none
+  with_files(saved, () => { outcome = run_command(command_line, input) })
+  outcome else panic("the command was run")
+}
+
+fn error_exit(exit_code: u8, message: Str) -> CommandResult {
   CommandResult { exit_code, stderr: "riverflow: {message}\n" }
 }
 
-test "convert lists both flows of each reading, and what they rest on" with scenarios {
+// Every command has to refuse the files as bad data, with this message and no output.
+fn expect_refused(files: Files, message: Str) {
+  command = each("convert", "compare", "floods --threshold 200")
+  expect run_tool("{command} ratings - --corrections corrections", files) == error_exit(1, message)
+}
+
+test "convert lists both flows of each reading, and what they rest on" {
   expected = """
     time,height,table,shift,old_flow,old_basis,new_flow,new_basis
     2000-06-01T00:00:00Z,1.000,2000-01-01,0.000,10.000,table,10.000,table
@@ -46,54 +75,46 @@ test "convert lists both flows of each reading, and what they rest on" with scen
     2002-10-01T00:00:00Z,0.500,2002-10-01,0.000,0.000,estimate,3.750,estimate
 
     """
-  with_tool(() => {
-    expect run_command("convert ratings readings --corrections shifts")
-      == CommandResult { stdout: expected }
-    expect run_command("convert ratings - --corrections shifts", input: readings)
-      == CommandResult { stdout: expected }
-  })
+  expect run_tool("convert ratings {each("readings", "-")} --corrections corrections", usual_files)
+    == CommandResult { stdout: expected }
 }
 
-test "made-up readings run from the first day through the last, and can be compared"
-    with scenarios {
-  with_tool(() => {
-    made = run_command("make-up --from 2000-02-28 --to 2000-03-01 --interval 6h").stdout
-    expect run_command("compare ratings -", input: made).stdout
-      .starts_with("Readings: 12, from 2000-02-28 to 2000-03-01\n")
-    expect run_command("make-up --from 2000-01-02 --to 2000-01-01").exit_code == 2
-    expect run_command("make-up --from 2000-01-01 --to 2000-01-01 --interval 0s").exit_code == 2
-  })
+test "made-up readings run from the first day through the last, and can be compared" {
+  made = run_tool("make-up --from 2000-02-28 --to 2000-03-01 --interval 6h").stdout
+  expect run_tool("compare ratings -", Files { ratings: two_tables, readings: made }).stdout
+    .starts_with("Readings: 12, from 2000-02-28 to 2000-03-01\n")
+  expect run_tool("make-up --from 2000-01-02 --to 2000-01-01").exit_code == 2
+  expect run_tool("make-up --from 2000-01-01 --to 2000-01-01 --interval 0s").exit_code == 2
 }
 
-test "bad data is refused before anything is printed" with scenarios {
-  with_tool(() => {
-    expect run_command("convert readings readings")
-      == refusal(1, "readings: there's no column named from")
-    expect run_command("convert ratings -", input: "time,height\n1999-12-31T23:59:59Z,1")
-      == refusal(1, "the reading at 1999-12-31T23:59:59.000Z is older than every table")
-    expect run_command("convert ratings -", input: "{readings}\n2003-01-01T00:00:00Z,9999")
-      == refusal(
-        1,
-        "the reading at 2003-01-01T00:00:00.000Z is 9999.000 m, more than 20.000 m beyond its table",
-      )
+test "bad data is refused before anything is printed" {
+  expect run_tool("convert readings readings", usual_files)
+    == error_exit(1, "readings: there's no column named from")
+  expect run_tool("convert ratings readings", Files { ratings: two_tables, readings: [0xe9] })
+    == error_exit(1, "readings: the text isn't UTF-8")
 
-    expect run_command("convert steep -", input: "time,height\n2003-01-01T00:00:00Z,9")
-      == refusal(1, "the reading at 2003-01-01T00:00:00.000Z would be over 100000000.000 m3/s")
-
-    write_file("latin", [0xe9])
-    expect run_command("convert ratings latin") == refusal(1, "latin: the text isn't UTF-8")
-  })
+  expect_refused(
+    Files { ratings: two_tables, readings: "time,height\n1999-12-31T23:59:59Z,1" },
+    "the reading at 1999-12-31T23:59:59.000Z is older than every table",
+  )
+  expect_refused(
+    Files { ratings: two_tables, readings: "{five_readings}\n2003-01-01T00:00:00Z,9999" },
+    "the reading at 2003-01-01T00:00:00.000Z is 9999.000 m, more than 20.000 m beyond its table",
+  )
+  expect_refused(
+    Files { ratings: steep, readings: "time,height\n2003-01-01T00:00:00Z,9" },
+    "the reading at 2003-01-01T00:00:00.000Z would be over 100000000.000 m3/s",
+  )
 }
 
-test "a missing file or a wrong command line ends with 2" with scenarios {
-  with_tool(() => {
-    expect run_command("convert ratings x") == refusal(2, "\"x\": no such file or folder")
-    expect run_command("convert ratings").exit_code == 2
-  })
+test "a missing file or a wrong command line ends with 2" {
+  expect run_tool("convert ratings x", usual_files)
+    == error_exit(2, "\"x\": no such file or folder")
+  expect run_tool("convert ratings", usual_files).exit_code == 2
 }
 
-test "a reader that goes away ends the tool with 141" with scenarios {
-  with_tool(() => {
+test "a reader that goes away ends the tool with 141" {
+  with_files(usual_files, () => {
     process = start_command("convert ratings readings")
     process.close_output()
     expect process.wait_for_exit(1m) == 141
@@ -101,24 +122,22 @@ test "a reader that goes away ends the tool with 141" with scenarios {
 }
 
 // Changes one byte of one file, or cuts the file off there.
-test "damaged input is used or refused" (position: u16, new_byte: u8?) with scenarios {
+test "damaged input is used or refused" (position: u16, new_byte: u8?) {
   fading = "begins,complete,shift,fade_from,fade_to\n2001-01-01,2001-01-11,0.5,1.9,2.5"
-  (name, text) =
-    each(("ratings", ratings), ("shifts", shifts), ("shifts", fading), ("readings", readings))
+  (at, corrections) = each((0, scoured), (1, scoured), (2, scoured), (2, fading))
   command = each("convert", "compare", "floods --threshold 50")
-  var damaged = copy text.bytes
-  at = Int(position) % damaged.size
-  if new_byte is some(byte) { damaged[at] = byte } else { damaged.truncate(at) }
+  var texts = [two_tables, five_readings, corrections].map(text => copy text.bytes)
+  edit damaged = texts[at]
+  offset = Int(position) % damaged.size
+  if new_byte is some(byte) { damaged[offset] = byte } else { damaged.truncate(offset) }
 
-  with_tool(() => {
-    write_file(name, damaged)
-    outcome = run_command("{command} ratings readings --corrections shifts")
-    expect outcome.exit_code == 0 or (outcome.exit_code == 1 and outcome.stdout.is_empty())
-  })
+  files = Files { ratings: texts[0], readings: texts[1], corrections: texts[2] }
+  outcome = run_tool("{command} ratings readings --corrections corrections", files)
+  expect outcome.exit_code == 0 or (outcome.exit_code == 1 and outcome.stdout.is_empty())
 }
 
 // The bed was scoured in 2001, so that year's flood was bigger than 2000's, though it stood lower.
-const floods = """
+const three_crests = """
   time,height
   2000-06-01T00:00:00Z,2
   2000-06-02T00:00:00Z,3
@@ -128,7 +147,7 @@ const floods = """
   2003-06-02T00:00:00Z,4
   """
 
-test "compare ranks the peaks, adds up the volumes and marks the estimates" with scenarios {
+test "compare ranks the peaks, adds up the volumes and marks the estimates" {
   expected = """
     Readings: 6, from 2000-06-01 to 2003-06-02
     Beyond the table: 1 by the old method, 1 by the new
@@ -158,15 +177,14 @@ test "compare ranks the peaks, adds up the volumes and marks the estimates" with
     2002-10-01      over 4.000  2003-06-01T00:00:00Z   5.000  0.000   315.000 e   375.000 e   +19.0% e
 
     """
-  with_tool(() => {
-    expect run_command("compare ratings - --corrections shifts", input: floods)
-      == CommandResult { stdout: expected }
-  })
+  files = Files { ratings: two_tables, readings: three_crests, corrections: scoured }
+  expect run_tool("compare ratings - --corrections corrections", files)
+    == CommandResult { stdout: expected }
 }
 
 // The second reading is lower, but by then the shift is 0.1 m, which lifts it over the table.
-test "a figure that only a correction makes an estimate is marked, on its own date" with scenarios {
-  input = "time,height\n2001-01-01T00:00:00Z,4\n2001-01-03T00:00:00Z,3.95"
+test "a figure that only a correction makes an estimate is marked, on its own date" {
+  readings = "time,height\n2001-01-01T00:00:00Z,4\n2001-01-03T00:00:00Z,3.95"
   expected = """
     Readings: 2, from 2001-01-01 to 2001-01-03
     Beyond the table: 0 by the old method, 1 by the new
@@ -190,53 +208,46 @@ test "a figure that only a correction makes an estimate is marked, on its own da
     2000-01-01  1.000 to 4.000  2001-01-03T00:00:00Z   3.950  0.100   157.500     164.025 e   +4.1% e
 
     """
-  with_tool(() => {
-    expect run_command("compare ratings - --corrections shifts", input)
-      == CommandResult { stdout: expected }
-  })
+  files = Files { ratings: two_tables, readings, corrections: scoured }
+  expect run_tool("compare ratings - --corrections corrections", files)
+    == CommandResult { stdout: expected }
 }
 
-test "--max-gap says how long a gap the volumes bridge" with scenarios {
-  with_tool(() => {
-    expect run_command("compare ratings - --max-gap 23h", input: floods).stdout
-      .contains(" All   0.0  ")
-    expect run_command("compare ratings - --max-gap 8736h", input: floods).stdout
-      .contains(" All  367.0  ")
-    expect run_command("compare ratings - --max-gap=-1h", input: floods).exit_code == 2
-  })
+test "--max-gap says how long a gap the volumes bridge" {
+  files = Files { ratings: two_tables, readings: three_crests }
+  expect run_tool("compare ratings - --max-gap 23h", files).stdout.contains(" All   0.0  ")
+  expect run_tool("compare ratings - --max-gap 8736h", files).stdout.contains(" All  367.0  ")
+  expect run_tool("compare ratings - --max-gap=-1h", files).exit_code == 2
 }
 
-test "by default, the volumes bridge a gap of 48 hours and no more" with scenarios {
-  input = "time,height\n2000-06-01T00:00:00Z,2\n2000-06-03T00:00:00Z,2\n2000-06-05T00:00:01Z,2"
-  with_tool(() => {
-    expect run_command("compare ratings -", input).stdout.contains(" All   2.0  ")
-  })
+test "by default, the volumes bridge a gap of 48 hours and no more" {
+  readings = "time,height\n2000-06-01T00:00:00Z,2\n2000-06-03T00:00:00Z,2\n2000-06-05T00:00:01Z,2"
+  expect run_tool("compare ratings -", Files { ratings: two_tables, readings }).stdout
+    .contains(" All   2.0  ")
 }
 
-test "--top limits the differences, and there may be none" with scenarios {
-  with_tool(() => {
-    expect run_command("compare ratings - --top 1", input: floods).stdout.count(":00Z") == 2
-    expect run_command("compare ratings - --top {Int.max_value()}", input: floods)
-      == run_command("compare ratings -", input: floods)
-    expect run_command("compare ratings -", input: "time,height\n2000-01-01T00:00:00Z,4").stdout
-      .ends_with("The methods agree on every reading.\n")
-  })
+test "--top limits the differences, and there may be none" {
+  files = Files { ratings: two_tables, readings: three_crests }
+  expect run_tool("compare ratings - --top 1", files).stdout.count(":00Z") == 2
+  expect run_tool("compare ratings - --top {Int.max_value()}", files)
+    == run_tool("compare ratings -", files)
+
+  listed = Files { ..files, readings: "time,height\n2000-01-01T00:00:00Z,4" }
+  expect run_tool("compare ratings -", listed).stdout
+    .ends_with("The methods agree on every reading.\n")
 }
 
-test "a record with no readings can be converted, but not compared" with scenarios {
-  with_tool(() => {
-    expect run_command("convert ratings -", input: "time,height\n").stdout.lines().size == 1
-    expect run_command("compare ratings -", input: "time,height\n")
-      == refusal(1, "there are no readings to compare")
-  })
+test "a record with no readings can be converted, but not compared" {
+  files = Files { ratings: two_tables, readings: "time,height\n" }
+  expect run_tool("convert ratings -", files).stdout.lines().size == 1
+  expect run_tool("compare ratings -", files) == error_exit(1, "there are no readings to compare")
 }
 
-test "a correction that is older than every table is refused" with scenarios {
-  with_tool(() => {
-    write_file("shifts", "begins,complete,shift\n1991-01-01,2001-01-11,0.5")
-    expect run_command("convert ratings readings --corrections shifts")
-      == refusal(1, "shifts: line 2: the correction begins before every table")
-  })
+test "a correction that is older than every table is refused" {
+  expect_refused(
+    Files { ..usual_files, corrections: "begins,complete,shift\n1991-01-01,2001-01-11,0.5" },
+    "corrections: line 2: the correction begins before every table",
+  )
 }
 
 type Day = Int where 1 <= it <= 9
@@ -245,51 +256,50 @@ type Day = Int where 1 <= it <= 9
 test "a correction is whole on its last day, unless it's superseded or the file is refused" (
   table_days: (Day, Day),
   drawn_days: [Day; 4],
-) with scenarios {
+) {
   starts = Set.of([table_days.0, table_days.1])
   first_start = min(table_days.0, table_days.1)
   days = drawn_days.sorted()
   entries = [(days[0], days[1], "0.100"), (days[2], days[3], "0.200")]
 
-  var rows = "from,height,flow\n", changes = "begins,complete,shift\n", input = "time,height\n"
-  for day in starts { rows.add("2000-01-0{day},1,10\n2000-01-0{day},4,160\n") }
+  var ratings = "from,height,flow\n"
+  var corrections = "begins,complete,shift\n"
+  var readings = "time,height\n"
+  for day in starts { ratings.add("2000-01-0{day},1,10\n2000-01-0{day},4,160\n") }
   for (begins, complete, shift) in entries {
-    changes.add("2000-01-0{begins},2000-01-0{complete},{shift}\n")
+    corrections.add("2000-01-0{begins},2000-01-0{complete},{shift}\n")
   }
 
-  for day in first_start..=9 { input.add("2000-01-0{day}T00:00:00Z,2\n") }
+  for day in first_start..=9 { readings.add("2000-01-0{day}T00:00:00Z,2\n") }
 
-  with_tool(() => {
-    write_file("ratings", rows)
-    write_file("shifts", changes)
-    outcome = run_command("convert ratings - --corrections shifts", input)
-    if outcome.exit_code != 0 {
-      expect outcome.exit_code == 1 and (days[0] < first_start or days[0] == days[3])
-      return
-    }
+  files = Files { ratings, readings, corrections }
+  outcome = run_tool("convert ratings - --corrections corrections", files)
+  if outcome.exit_code != 0 {
+    expect outcome.exit_code == 1 and (days[0] < first_start or days[0] == days[3])
+    return
+  }
 
-    lines = outcome.stdout.lines()[1..]
-    for at, (begins, complete, shift) in entries {
-      has_table = starts.any(start => start <= begins)
-      is_superseded = (has_table and starts.any(start => begins < start <= complete))
-        or (at == 0 and complete == days[3])
-      expect is_superseded
-        or lines.any(
-          line => line.starts_with("2000-01-0{complete}") and line.split(',').get(3) == shift
-        )
-    }
-  })
+  lines = outcome.stdout.lines()[1..]
+  for at, (begins, complete, shift) in entries {
+    has_table = starts.any(start => start <= begins)
+    is_superseded = (has_table and starts.any(start => begins < start <= complete))
+      or (at == 0 and complete == days[3])
+    expect is_superseded
+      or lines.any(
+        line => line.starts_with("2000-01-0{complete}") and line.split(',').get(3) == shift
+      )
+  }
 }
 
-test "floods go on rising above a table whose last two rows list the same flow" with scenarios {
-  rows = """
+test "floods go on rising above a table whose last two rows list the same flow" {
+  ratings = """
     from,height,flow
     2000-10-01,1,10
     2000-10-01,2,40
     2000-10-01,3.99,160
     2000-10-01,4,160
     """
-  input = """
+  readings = """
     time,height
     2001-01-01T00:00:00Z,3.995
     2001-01-02T00:00:00Z,4
@@ -304,21 +314,19 @@ test "floods go on rising above a table whose last two rows list the same flow" 
     2001-01-04T00:00:00Z,6.000,2000-10-01,0.000,160.000,estimate,360.000,estimate
 
     """
-  with_tool(() => {
-    write_file("ratings", rows)
-    expect run_command("convert ratings -", input) == CommandResult { stdout: expected }
-  })
+  files = Files { ratings, readings }
+  expect run_tool("convert ratings -", files) == CommandResult { stdout: expected }
 }
 
-test "the flow falls away to the dry height, though the lowest two rows are level" with scenarios {
-  rows = """
+test "the flow falls away to the dry height, though the lowest two rows are level" {
+  ratings = """
     from,height,flow
     2000-10-01,0.2,0
     2000-10-01,1.2,10
     2000-10-01,1.3,10
     2000-10-01,2.2,40
     """
-  input = """
+  readings = """
     time,height
     2001-01-01T00:00:00Z,0.2
     2001-01-02T00:00:00Z,0.201
@@ -335,14 +343,12 @@ test "the flow falls away to the dry height, though the lowest two rows are leve
     2001-01-05T00:00:00Z,1.250,2000-10-01,0.000,10.000,table,10.000,table
 
     """
-  with_tool(() => {
-    write_file("ratings", rows)
-    expect run_command("convert ratings -", input) == CommandResult { stdout: expected }
-  })
+  files = Files { ratings, readings }
+  expect run_tool("convert ratings -", files) == CommandResult { stdout: expected }
 }
 
-test "beyond either end, a row that differs by exactly a tenth counts" with scenarios {
-  rows = """
+test "beyond either end, a row that differs by exactly a tenth counts" {
+  ratings = """
     from,height,flow
     2000-10-01,1,10
     2000-10-01,1.05,10.999
@@ -352,7 +358,7 @@ test "beyond either end, a row that differs by exactly a tenth counts" with scen
     2000-10-01,3.9,90.001
     2000-10-01,4,100
     """
-  input = """
+  readings = """
     time,height
     2001-01-01T00:00:00Z,0.5
     2001-01-02T00:00:00Z,1.05
@@ -367,27 +373,25 @@ test "beyond either end, a row that differs by exactly a tenth counts" with scen
     2001-01-04T00:00:00Z,5.000,2000-10-01,0.000,199.990,estimate,125.000,estimate
 
     """
-  with_tool(() => {
-    write_file("ratings", rows)
-    expect run_command("convert ratings -", input) == CommandResult { stdout: expected }
-  })
+  files = Files { ratings, readings }
+  expect run_tool("convert ratings -", files) == CommandResult { stdout: expected }
 }
 
-test "if no row differs by a tenth, the curve goes through the two ends" with scenarios {
-  rows = """
+test "if no row differs by a tenth, the curve goes through the two ends" {
+  ratings = """
     from,height,flow
     2000-10-01,2,100
     2000-10-01,2.05,101
     2000-10-01,2.1,105
     """
-  input = """
+  readings = """
     time,height
     2001-01-01T00:00:00Z,1
     2001-01-02T00:00:00Z,2.05
     2001-01-03T00:00:00Z,4.2
     2001-01-04T00:00:00Z,2.1
     """
-  changes = """
+  corrections = """
     begins,complete,shift
     2001-01-04,2001-01-04,0.9
     """
@@ -399,16 +403,13 @@ test "if no row differs by a tenth, the curve goes through the two ends" with sc
     2001-01-04T00:00:00Z,2.100,2000-10-01,0.900,105.000,table,150.000,estimate
 
     """
-  with_tool(() => {
-    write_file("ratings", rows)
-    write_file("shifts", changes)
-    expect run_command("convert ratings - --corrections shifts", input)
-      == CommandResult { stdout: expected }
-  })
+  files = Files { ratings, readings, corrections }
+  expect run_tool("convert ratings - --corrections corrections", files)
+    == CommandResult { stdout: expected }
 }
 
-test "a table that lists only one flow is refused, even if no reading uses it" with scenarios {
-  rows = """
+test "a table that lists only one flow is refused, even if no reading uses it" {
+  ratings = """
     from,height,flow
     2000-10-01,1,10
     2000-10-01,2,40
@@ -416,19 +417,15 @@ test "a table that lists only one flow is refused, even if no reading uses it" w
     2005-10-01,1,10
     2005-10-01,2,10
     """
-  input = "time,height\n2001-01-01T00:00:00Z,1.5"
-  with_tool(() => {
-    write_file("ratings", rows)
-    expect run_command("{each("convert", "compare")} ratings -", input) == refusal(
-      1,
-      "ratings: the table from 2005-10-01 lists the same flow in every row that flows",
-    )
-  })
+  readings = "time,height\n2001-01-01T00:00:00Z,1.5"
+  expect_refused(
+    Files { ratings, readings },
+    "ratings: the table from 2005-10-01 lists the same flow in every row that flows",
+  )
 }
 
-test "a peak is marked if the year's water was above its table, but not for low water"
-    with scenarios {
-  rows = """
+test "a peak is marked if the year's water was above its table, but not for low water" {
+  ratings = """
     from,height,flow
     2000-10-01,1,10
     2000-10-01,2,40
@@ -437,7 +434,7 @@ test "a peak is marked if the year's water was above its table, but not for low 
     2001-02-01,3,90
     2001-02-01,6,900
     """
-  input = """
+  readings = """
     time,height
     2001-01-10T00:00:00Z,5
     2001-03-10T00:00:00Z,4.2
@@ -473,14 +470,12 @@ test "a peak is marked if the year's water was above its table, but not for low 
     2000-10-01      over 3.000  2001-01-10T00:00:00Z   5.000  0.000   190.000 e   250.000 e  +31.6% e
 
     """
-  with_tool(() => {
-    write_file("ratings", rows)
-    expect run_command("compare ratings -", input) == CommandResult { stdout: expected }
-  })
+  files = Files { ratings, readings }
+  expect run_tool("compare ratings -", files) == CommandResult { stdout: expected }
 }
 
-test "the new peak is marked for water above the table as read or as corrected" with scenarios {
-  rows = """
+test "the new peak is marked for water above the table as read or as corrected" {
+  ratings = """
     from,height,flow
     2000-10-01,1,10
     2000-10-01,2,40
@@ -489,14 +484,14 @@ test "the new peak is marked for water above the table as read or as corrected" 
     2002-02-01,3,90
     2002-02-01,6,900
     """
-  input = """
+  readings = """
     time,height
     2001-10-10T00:00:00Z,2.9
     2002-03-10T00:00:00Z,4.2
     2002-11-10T00:00:00Z,6.1
     2003-03-10T00:00:00Z,5.9
     """
-  changes = """
+  corrections = """
     begins,complete,shift
     2001-10-01,2001-10-01,0.2
     2002-11-01,2002-11-01,-0.3
@@ -531,12 +526,9 @@ test "the new peak is marked for water above the table as read or as corrected" 
     2000-10-01  2.000 to 3.000  2001-10-10T00:00:00Z   2.900   0.200    85.000      96.100 e  +13.1% e
 
     """
-  with_tool(() => {
-    write_file("ratings", rows)
-    write_file("shifts", changes)
-    expect run_command("compare ratings - --corrections shifts", input)
-      == CommandResult { stdout: expected }
-  })
+  files = Files { ratings, readings, corrections }
+  expect run_tool("compare ratings - --corrections corrections", files)
+    == CommandResult { stdout: expected }
 }
 
 const flood_header = """
@@ -551,17 +543,8 @@ const square_law = """
   2000-10-01,4,160
   """
 
-fn expect_floods(options: Str, input: Str, lines: Str, rows: Str = square_law, changes: Str = "") {
-  with_tool(() => {
-    write_file("ratings", rows)
-    write_file("shifts", changes)
-    expect run_command("floods ratings - {options}", input)
-      == CommandResult { stdout: "{flood_header}{lines}" }
-  })
-}
-
-test "by default, high readings 120 hours apart are one flood, and no further" with scenarios {
-  input = """
+test "by default, high readings 120 hours apart are one flood, and no further" {
+  readings = """
     time,height
     2001-01-01T00:00:00Z,1
     2001-01-02T00:00:00Z,3
@@ -582,15 +565,17 @@ test "by default, high readings 120 hours apart are one flood, and no further" w
     2001-01-12T00:00:01Z,2001-01-12T00:00:01Z,whole,2001-01-12T00:00:01Z,130.000,table,2,0.02,6912000,table,2001-01-12T00:00:01Z,122.500,table,2,0.02,6264000,table
 
     """
-  expect_floods("--threshold 50", input, expected)
+  files = Files { ratings: square_law, readings }
+  expect run_tool("floods ratings - --threshold 50", files)
+    == CommandResult { stdout: flood_header + expected }
 }
 
-test "each method ranks the floods that reach the threshold by its own flows" with scenarios {
-  changes = """
+test "each method ranks the floods that reach the threshold by its own flows" {
+  corrections = """
     begins,complete,shift
     2002-10-01,2003-01-01,0.5
     """
-  input = """
+  readings = """
     time,height
     2001-01-01T00:00:00Z,1
     2001-02-01T00:00:00Z,3.2
@@ -610,16 +595,15 @@ test "each method ranks the floods that reach the threshold by its own flows" wi
     2002-02-01T00:00:00Z,2002-02-01T00:00:00Z,whole,2002-02-01T00:00:00Z,52.000,table,3,1.33,31536000,table,2002-02-01T00:00:00Z,48.400,table,,,0,table
 
     """
-  expect_floods(
-    "--corrections shifts --threshold 50 --max-gap 9000h",
-    input,
-    expected,
-    changes: changes,
-  )
+  files = Files { ratings: square_law, readings, corrections }
+  expect run_tool(
+    "floods ratings - --corrections corrections --threshold 50 --max-gap 9000h",
+    files,
+  ) == CommandResult { stdout: flood_header + expected }
 }
 
-test "equal floods share a rank, and one that just reaches the threshold counts" with scenarios {
-  input = """
+test "equal floods share a rank, and one that just reaches the threshold counts" {
+  readings = """
     time,height
     2001-01-01T00:00:00Z,1
     2001-04-11T00:00:00Z,2
@@ -641,11 +625,13 @@ test "equal floods share a rank, and one that just reaches the threshold counts"
     2001-04-11T00:00:00Z,2001-04-11T00:00:00Z,whole,2001-04-11T00:00:00Z,40.000,table,4,0.75,0,table,2001-04-11T00:00:00Z,40.000,table,4,0.75,0,table
 
     """
-  expect_floods("--threshold 40 --max-gap 2400h", input, expected)
+  files = Files { ratings: square_law, readings }
+  expect run_tool("floods ratings - --threshold 40 --max-gap 2400h", files)
+    == CommandResult { stdout: flood_header + expected }
 }
 
-test "a flood beside a gap or at an end of the record is partial" with scenarios {
-  input = """
+test "a flood beside a gap or at an end of the record is partial" {
+  readings = """
     time,height
     2001-01-01T00:00:00Z,3.9
     2001-01-02T00:00:00Z,1
@@ -673,11 +659,13 @@ test "a flood beside a gap or at an end of the record is partial" with scenarios
     2001-05-01T00:00:00Z,2001-05-01T00:00:00Z,partial,2001-05-01T00:00:00Z,124.000,table,6,0.00,3196800,table,2001-05-01T00:00:00Z,115.600,table,6,0.00,2833920,table
 
     """
-  expect_floods("--threshold 50", input, expected)
+  files = Files { ratings: square_law, readings }
+  expect run_tool("floods ratings - --threshold 50", files)
+    == CommandResult { stdout: flood_header + expected }
 }
 
-test "a flood's marks come from its own readings, across a new year and table" with scenarios {
-  rows = """
+test "a flood's marks come from its own readings, across a new year and table" {
+  ratings = """
     from,height,flow
     2000-10-01,1,10
     2000-10-01,2,40
@@ -686,11 +674,11 @@ test "a flood's marks come from its own readings, across a new year and table" w
     2001-10-01,2,40
     2001-10-01,6,360
     """
-  changes = """
+  corrections = """
     begins,complete,shift
     2002-01-01,2002-01-01,0.2
     """
-  input = """
+  readings = """
     time,height
     2001-09-29T00:00:00Z,1
     2001-09-30T00:00:00Z,4
@@ -715,11 +703,13 @@ test "a flood's marks come from its own readings, across a new year and table" w
     2001-12-02T00:00:00Z,2001-12-02T00:00:00Z,whole,2001-12-02T00:00:00Z,120.000,table,4,0.01,6048000,table,2001-12-02T00:00:00Z,90.000,table,4,0.01,3456000,table
 
     """
-  expect_floods("--corrections shifts --threshold 50", input, expected, rows, changes)
+  files = Files { ratings, readings, corrections }
+  expect run_tool("floods ratings - --corrections corrections --threshold 50", files)
+    == CommandResult { stdout: flood_header + expected }
 }
 
-test "--apart splits floods but not neighbours, and half a cubic metre goes up" with scenarios {
-  input = """
+test "--apart splits floods but not neighbours, and half a cubic metre goes up" {
+  readings = """
     time,height
     2001-01-01T00:00:00Z,1
     2001-01-02T00:00:00Z,3
@@ -737,7 +727,9 @@ test "--apart splits floods but not neighbours, and half a cubic metre goes up" 
     2001-02-01T00:00:01Z,2001-02-01T00:00:01Z,whole,2001-02-01T00:00:01Z,40.000,table,3,0.00,3,table,2001-02-01T00:00:01Z,40.000,table,3,0.00,3,table
 
     """
-  expect_floods("--threshold 37.5 --apart 12h", input, expected)
+  files = Files { ratings: square_law, readings }
+  expect run_tool("floods ratings - --threshold 37.5 --apart 12h", files)
+    == CommandResult { stdout: flood_header + expected }
 }
 
 const one_crest = """
@@ -747,50 +739,46 @@ const one_crest = """
   2001-01-03T00:00:00Z,1
   """
 
-test "with no floods or no readings, there's just the header" with scenarios {
-  expect_floods("--threshold 160.001", each(one_crest, "time,height\n"), "")
+test "with no floods or no readings, there's just the header" {
+  files = Files { ratings: square_law, readings: each(one_crest, "time,height\n") }
+  expect run_tool("floods ratings - --threshold 160.001", files)
+    == CommandResult { stdout: flood_header }
 }
 
-test "--threshold is needed, above zero, and written as a table's flows are" with scenarios {
-  with_tool(() => {
-    write_file("ratings", square_law)
-    for flow in ["0", "-1", "0.0001", "50.0001", "5e1", "1,000", "100000000.001", "nan", ""] {
-      outcome = run_command("floods ratings - --threshold={flow}", input: one_crest)
-      expect outcome.exit_code == 2 and outcome.stdout.is_empty()
-      expect outcome.stderr.contains("threshold")
-    }
+test "--threshold is needed, above zero, and written as a table's flows are" {
+  files = Files { ratings: square_law, readings: one_crest }
+  for flow in ["0", "-1", "0.0001", "50.0001", "5e1", "1,000", "100000000.001", "nan", ""] {
+    outcome = run_tool("floods ratings - --threshold={flow}", files)
+    expect outcome.exit_code == 2 and outcome.stdout.is_empty()
+    expect outcome.stderr.contains("threshold")
+  }
 
-    for flow in ["0.001", ".5", "5.", "+50", "050", "50.0000", "100000000"] {
-      expect run_command("floods ratings - --threshold {flow}", input: one_crest).exit_code == 0
-    }
+  for flow in ["0.001", ".5", "5.", "+50", "050", "50.0000", "100000000"] {
+    expect run_tool("floods ratings - --threshold {flow}", files).exit_code == 0
+  }
 
-    expect run_command("floods ratings -", input: one_crest).exit_code == 2
-    expect run_command("floods ratings - --threshold 1 --apart=-1h", input: one_crest).exit_code
-      == 2
-  })
+  expect run_tool("floods ratings -", files).exit_code == 2
+  expect run_tool("floods ratings - --threshold 1 --apart=-1h", files).exit_code == 2
 }
 
-test "floods refuses what convert does, in the same words" with scenarios {
-  (operands, input) = each(
-    ("readings readings", ""),
-    ("ratings x", ""),
-    ("ratings readings --corrections ratings", ""),
-    ("ratings -", "time,height\n1999-12-31T23:59:59Z,1"),
-    ("ratings -", "{readings}\n2003-01-01T00:00:00Z,9999"),
-    ("steep -", "time,height\n2003-01-01T00:00:00Z,9"),
+test "floods refuses what convert does, in the same words" {
+  (operands, ratings, readings) = each(
+    ("readings readings", two_tables, five_readings),
+    ("ratings x", two_tables, five_readings),
+    ("ratings readings --corrections ratings", two_tables, five_readings),
+    ("ratings -", two_tables, "time,height\n1999-12-31T23:59:59Z,1"),
+    ("ratings -", two_tables, five_readings + "\n2003-01-01T00:00:00Z,9999"),
+    ("ratings -", steep, "time,height\n2003-01-01T00:00:00Z,9"),
   )
 
-  with_tool(() => {
-    outcome = run_command("floods {operands} --threshold 1", input)
-    expect outcome.exit_code != 0 and outcome == run_command("convert {operands}", input)
-  })
+  files = Files { ratings, readings }
+  outcome = run_tool("floods {operands} --threshold 1", files)
+  expect outcome.exit_code != 0 and outcome == run_tool("convert {operands}", files)
 }
 
-test "--help gives the columns of a fade" with scenarios {
-  with_tool(() => {
-    help = run_command("{each("convert", "compare", "floods")} --help").stdout
-    expect help.contains("fade_from") and help.contains("fade_to")
-  })
+test "--help gives the columns of a fade" {
+  help = run_tool("{each("convert", "compare", "floods")} --help").stdout
+  expect help.contains("fade_from") and help.contains("fade_to")
 }
 
 const six_rows = """
@@ -808,22 +796,8 @@ const dredged = """
   2008-12-01,2009-02-01,0.18,1.5,3.5
   """
 
-fn expect_corrected(
-  command: Str,
-  changes: Str,
-  input: Str,
-  expected: CommandResult,
-  rows: Str = six_rows,
-) {
-  with_tool(() => {
-    write_file("ratings", rows)
-    write_file("shifts", changes)
-    expect run_command("{command} ratings - --corrections shifts", input) == expected
-  })
-}
-
-test "a correction fades out between its two heights" with scenarios {
-  input = """
+test "a correction fades out between its two heights" {
+  readings = """
     time,height
     2009-03-01T00:00:00Z,0.62
     2009-03-01T01:00:00Z,1.5
@@ -846,16 +820,18 @@ test "a correction fades out between its two heights" with scenarios {
     2009-03-01T07:00:00Z,5.200,2005-10-01,0.000,530.733,estimate,543.579,estimate
 
     """
-  expect_corrected("convert", dredged, input, CommandResult { stdout: expected })
+  files = Files { ratings: six_rows, readings, corrections: dredged }
+  expect run_tool("convert ratings - --corrections corrections", files)
+    == CommandResult { stdout: expected }
 }
 
-test "a faded shift is rounded, with a half going away from zero" with scenarios {
-  changes = """
+test "a faded shift is rounded, with a half going away from zero" {
+  corrections = """
     begins,complete,shift,fade_from,fade_to
     2006-01-01,2006-01-01,0.15,1,3
     2007-01-01,2007-01-01,-0.15,1,3
     """
-  input = """
+  readings = """
     time,height
     2006-06-01T00:00:00Z,1.1
     2006-06-01T01:00:00Z,2.94
@@ -878,17 +854,19 @@ test "a faded shift is rounded, with a half going away from zero" with scenarios
     2007-06-01T03:00:00Z,2.999,2005-10-01,0.000,146.407,table,142.992,table
 
     """
-  expect_corrected("convert", changes, input, CommandResult { stdout: expected })
+  files = Files { ratings: six_rows, readings, corrections }
+  expect run_tool("convert ratings - --corrections corrections", files)
+    == CommandResult { stdout: expected }
 }
 
-test "each correction has its own fade as one gives way to the next" with scenarios {
-  changes = """
+test "each correction has its own fade as one gives way to the next" {
+  corrections = """
     begins,complete,shift,fade_from,fade_to
     2006-01-01,2006-01-11,0.2,1,3
     2006-03-01,2006-03-11,-0.12,2,4
     2006-05-01,2006-05-11,0.1,,
     """
-  input = """
+  readings = """
     time,height
     2006-01-06T00:00:00Z,2.0
     2006-02-01T00:00:00Z,2.0
@@ -913,21 +891,23 @@ test "each correction has its own fade as one gives way to the next" with scenar
     2006-05-11T00:00:00Z,4.500,2005-10-01,0.100,391.667,table,395.285,table
 
     """
-  expect_corrected("convert", changes, input, CommandResult { stdout: expected })
+  files = Files { ratings: six_rows, readings, corrections }
+  expect run_tool("convert ratings - --corrections corrections", files)
+    == CommandResult { stdout: expected }
 }
 
-test "the faded shift decides whether a height is beyond the table" with scenarios {
-  rows = """
+test "the faded shift decides whether a height is beyond the table" {
+  ratings = """
     {six_rows}
     2010-01-01,0.35,0
     2010-01-01,1.00,8.82
     2010-01-01,2.40,78.2
     """
-  changes = """
+  corrections = """
     note,fade_to,begins,complete,fade_from,shift
     dredged,6,2008-12-01,2009-02-01,2,0.3
     """
-  input = """
+  readings = """
     time,height
     2009-12-31T00:00:00Z,4.8
     2009-12-31T01:00:00Z,4.9
@@ -944,11 +924,13 @@ test "the faded shift decides whether a height is beyond the table" with scenari
     2010-01-01T00:00:00Z,1.000,2010-01-01,0.000,8.820,table,8.820,table
 
     """
-  expect_corrected("convert", changes, input, CommandResult { stdout: expected }, rows)
+  files = Files { ratings, readings, corrections }
+  expect run_tool("convert ratings - --corrections corrections", files)
+    == CommandResult { stdout: expected }
 }
 
-test "compare uses and prints the faded shifts" with scenarios {
-  input = """
+test "compare uses and prints the faded shifts" {
+  readings = """
     time,height
     2008-01-12T00:00:00Z,2.5
     2008-01-12T01:00:00Z,4.1
@@ -991,11 +973,13 @@ test "compare uses and prints the faded shifts" with scenarios {
     2005-10-01  3.500 to 5.000  2008-01-12T01:00:00Z   4.100  0.000   312.200     292.656     -6.3%
 
     """
-  expect_corrected("compare", dredged, input, CommandResult { stdout: expected })
+  files = Files { ratings: six_rows, readings, corrections: dredged }
+  expect run_tool("compare ratings - --corrections corrections", files)
+    == CommandResult { stdout: expected }
 }
 
-test "floods uses the faded shifts" with scenarios {
-  input = """
+test "floods uses the faded shifts" {
+  readings = """
     time,height
     2008-01-12T00:00:00Z,2.0
     2008-01-12T01:00:00Z,3.6
@@ -1012,66 +996,65 @@ test "floods uses the faded shifts" with scenarios {
     2010-02-09T02:00:00Z,2.0
     """
   expected = """
-    start,end,cover,old_time,old_peak,old_basis,old_rank,old_years,old_excess,old_excess_basis,new_time,new_peak,new_basis,new_rank,new_years,new_excess,new_excess_basis
     2008-01-12T01:00:00Z,2008-01-12T01:00:00Z,whole,2008-01-12T01:00:00Z,212.867,table,1,0.00,226321,table,2008-01-12T01:00:00Z,207.906,table,1,0.00,208462,table
     2009-03-30T02:00:00Z,2009-03-30T02:00:00Z,whole,2009-03-30T02:00:00Z,193.000,table,2,0.00,154800,table,2009-03-30T02:00:00Z,193.000,table,2,0.00,154800,table
     2009-07-11T01:00:00Z,2009-07-11T01:00:00Z,whole,2009-07-11T01:00:00Z,151.150,table,3,0.00,4140,table,2009-07-11T01:00:00Z,151.668,table,3,0.00,6005,table
 
     """
-  expect_corrected("floods --threshold 150", dredged, input, CommandResult { stdout: expected })
+  files = Files { ratings: six_rows, readings, corrections: dredged }
+  expect run_tool("floods ratings - --corrections corrections --threshold 150", files)
+    == CommandResult { stdout: flood_header + expected }
 }
 
-test "a fade with a missing column is refused, with its line" with scenarios {
-  changes = """
+test "a fade with a missing column is refused, with its line" {
+  corrections = """
     begins,complete,shift,fade_to
     2006-01-01,2006-02-01,0.05,
     2008-12-01,2009-02-01,0.18,3.5
     """
-  input = "time,height\n2009-03-01T00:00:00Z,2.5\n"
-  expected = refusal(1, "shifts: line 3: only one of fade_from and fade_to is given")
-  expect_corrected("convert", changes, input, expected)
+  readings = "time,height\n2009-03-01T00:00:00Z,2.5\n"
+  expect_refused(
+    Files { ratings: six_rows, readings, corrections },
+    "corrections: line 3: only one of fade_from and fade_to is given",
+  )
 }
 
-test "a fade of no length is refused, with its line" with scenarios {
-  changes = """
+test "a fade of no length is refused, with its line" {
+  corrections = """
     begins,complete,shift,fade_from,fade_to
     2008-12-01,2009-02-01,-0.14,2.5,2.5
     """
-  input = "time,height\n2009-03-01T00:00:00Z,2.5\n"
-  expected = refusal(1, "shifts: line 2: fade_to isn't above fade_from")
-  expect_corrected("convert", changes, input, expected)
+  readings = "time,height\n2009-03-01T00:00:00Z,2.5\n"
+  expect_refused(
+    Files { ratings: six_rows, readings, corrections },
+    "corrections: line 2: fade_to isn't above fade_from",
+  )
 }
 
 // It would look up 2 m at 2.5, and 2.2 m at 2.2.
-test "every command refuses a fade that would give higher water less flow" with scenarios {
-  changes = "{dredged}\n2010-01-01,2010-01-01,0.5,2,2.2"
-  input = "time,height\n2010-03-01T00:00:00Z,2\n2010-03-01T01:00:00Z,2.2\n"
-  expected = refusal(
-    1,
-    "shifts: line 3: the shift is over fade_to - fade_from, so higher water would get less flow",
+test "every command refuses a fade that would give higher water less flow" {
+  corrections = "{dredged}\n2010-01-01,2010-01-01,0.5,2,2.2"
+  readings = "time,height\n2010-03-01T00:00:00Z,2\n2010-03-01T01:00:00Z,2.2\n"
+  expect_refused(
+    Files { ratings: six_rows, readings, corrections },
+    "corrections: line 3: the shift is over fade_to - fade_from, so higher water would get less flow",
   )
-  expect_corrected(each("convert", "compare", "floods --threshold 50"), changes, input, expected)
 }
 
-// Every command has to refuse the files as bad data, with this message and no output.
-fn expect_bad_data(message: Str, rows: Str, input: Str, changes: Str = "begins,complete,shift") {
-  command = each("convert", "compare", "floods --threshold 200")
-  expect_corrected(command, changes, input, refusal(1, message), rows)
-}
-
-test "a table that starts above 5 m needs its dry row, even if no reading uses it" with scenarios {
+test "a table that starts above 5 m needs its dry row, even if no reading uses it" {
   (lowest, highest, reading) =
     each(("251", "254", "2005-01-01T00:00:00Z,252"), ("5.001", "8", "2001-01-01T00:00:00Z,2"))
-  expect_bad_data(
+  ratings = "{square_law}\n2004-03-01,{lowest},10\n2004-03-01,{highest},160\n"
+  readings = "time,height\n{reading}\n"
+  expect_refused(
+    Files { ratings, readings },
     "ratings: the table from 2004-03-01 starts above 5.000 m, so add a row for the dry height, with a flow of 0",
-    "{square_law}\n2004-03-01,{lowest},10\n2004-03-01,{highest},160\n",
-    "time,height\n{reading}\n",
   )
 }
 
-test "a logger's code for no reading isn't taken for a height" with scenarios {
+test "a logger's code for no reading isn't taken for a height" {
   code = each("-9999.000", "99.990")
-  input = """
+  readings = """
     time,height
     2010-01-01T00:00:00Z,1
     2010-01-01T01:00:00Z,4
@@ -1079,25 +1062,26 @@ test "a logger's code for no reading isn't taken for a height" with scenarios {
     2010-01-01T03:00:00Z,4
     2010-01-01T04:00:00Z,1
     """
-  expect_bad_data(
+  expect_refused(
+    Files { ratings: six_rows, readings },
     "the reading at 2010-01-01T02:00:00.000Z is {code} m, more than 20.000 m beyond its table",
-    six_rows,
-    input,
   )
 }
 
 // The correction would bring it within 20 m, and the later table reaches higher.
-test "a reading is too far out by its own table, and its height as read" with scenarios {
-  expect_bad_data(
+test "a reading is too far out by its own table, and its height as read" {
+  ratings = "{six_rows}\n2016-03-01,0.35,0\n2016-03-01,1,8.82\n2016-03-01,9,1500\n"
+  readings =
+    "time,height\n2010-01-01T00:00:00Z,2\n2010-01-01T06:00:00Z,25.001\n2010-01-01T12:00:00Z,2\n"
+  corrections = "begins,complete,shift\n2009-01-01,2009-01-01,-0.5\n"
+  expect_refused(
+    Files { ratings, readings, corrections },
     "the reading at 2010-01-01T06:00:00.000Z is 25.001 m, more than 20.000 m beyond its table",
-    "{six_rows}\n2016-03-01,0.35,0\n2016-03-01,1,8.82\n2016-03-01,9,1500\n",
-    "time,height\n2010-01-01T00:00:00Z,2\n2010-01-01T06:00:00Z,25.001\n2010-01-01T12:00:00Z,2\n",
-    "begins,complete,shift\n2009-01-01,2009-01-01,-0.5\n",
   )
 }
 
-test "a reading just 20 m beyond its table is an estimate, however it's corrected" with scenarios {
-  rows = """
+test "a reading just 20 m beyond its table is an estimate, however it's corrected" {
+  ratings = """
     from,height,flow
     2000-10-01,250,0
     2000-10-01,251,10
@@ -1105,7 +1089,7 @@ test "a reading just 20 m beyond its table is an estimate, however it's correcte
     2004-03-01,5,25
     2004-03-01,10,100
     """
-  input = """
+  readings = """
     time,height
     2001-01-01T00:00:00Z,252
     2001-01-02T00:00:00Z,230
@@ -1124,26 +1108,27 @@ test "a reading just 20 m beyond its table is an estimate, however it's correcte
     2005-01-03T00:00:00Z,30.000,2004-03-01,1.000,400.000,estimate,961.000,estimate
 
     """
-  changes = "begins,complete,shift\n2005-01-03,2005-01-03,1\n"
-  expect_corrected("convert", changes, input, CommandResult { stdout: expected }, rows)
+  corrections = "begins,complete,shift\n2005-01-03,2005-01-03,1\n"
+  files = Files { ratings, readings, corrections }
+  expect run_tool("convert ratings - --corrections corrections", files)
+    == CommandResult { stdout: expected }
 }
 
-test "misspelled fade headings aren't ignored" with scenarios {
-  expect_bad_data(
-    "shifts: the heading \"fade from\" has to be fade_from or fade_to, or not contain \"fade\"",
-    six_rows,
-    "time,height\n2010-01-01T00:00:00Z,4.5\n",
-    "begins,complete,shift,fade from,fade to\n2008-12-01,2009-02-01,0.18,1.5,3.5\n",
+test "misspelled fade headings aren't ignored" {
+  readings = "time,height\n2010-01-01T00:00:00Z,4.5\n"
+  corrections = "begins,complete,shift,fade from,fade to\n2008-12-01,2009-02-01,0.18,1.5,3.5\n"
+  expect_refused(
+    Files { ratings: six_rows, readings, corrections },
+    "corrections: the heading \"fade from\" has to be fade_from or fade_to, or not contain \"fade\"",
   )
 }
 
-test "a fade's headings may have capitals, and notes and readings may mention fades"
-    with scenarios {
-  changes = """
+test "a fade's headings may have capitals, and notes and readings may mention fades" {
+  corrections = """
     begins,complete,shift,Fade_From,FADE_TO,note
     2008-12-01,2009-02-01,0.18,1.5,3.5,"dredged\rfades in a flood"
     """
-  input = """
+  readings = """
     time,height,signal fade
     2010-01-01T00:00:00-08:00,2.5,no
     2010-01-01T09:00:00Z,4.5,yes
@@ -1154,39 +1139,41 @@ test "a fade's headings may have capitals, and notes and readings may mention fa
     2010-01-01T09:00:00Z,4.500,2005-10-01,0.000,391.667,table,373.275,table
 
     """
-  expect_corrected("convert", changes, input, CommandResult { stdout: expected })
+  files = Files { ratings: six_rows, readings, corrections }
+  expect run_tool("convert ratings - --corrections corrections", files)
+    == CommandResult { stdout: expected }
 }
 
-test "a table's date doesn't lose its offset" with scenarios {
-  rows = """
+test "a table's date doesn't lose its offset" {
+  ratings = """
     from,height,flow
     2000-10-01,1,10
     2000-10-01,2,40
     2010-01-02-08:00,1,20
     2010-01-02-08:00,2,80
     """
-  expect_bad_data(
+  readings = "time,height\n2010-01-02T01:00:00Z,1\n"
+  expect_refused(
+    Files { ratings, readings },
     "ratings: line 4: from: a date can't have an offset, since days begin at midnight UTC",
-    rows,
-    "time,height\n2010-01-02T01:00:00Z,1\n",
   )
 }
 
-test "a correction's dates don't lose their offsets" with scenarios {
+test "a correction's dates don't lose their offsets" {
   (dates, column) =
     each(("2010-01-02+10:00,2010-02-01", "begins"), ("2010-01-02,2010-02-01Z", "complete"))
-  expect_bad_data(
-    "shifts: line 2: {column}: a date can't have an offset, since days begin at midnight UTC",
-    six_rows,
-    "time,height\n2010-01-02T01:00:00Z,1\n",
-    "begins,complete,shift\n{dates},0.1\n",
+  readings = "time,height\n2010-01-02T01:00:00Z,1\n"
+  corrections = "begins,complete,shift\n{dates},0.1\n"
+  expect_refused(
+    Files { ratings: six_rows, readings, corrections },
+    "corrections: line 2: {column}: a date can't have an offset, since days begin at midnight UTC",
   )
 }
 
-test "ditto marks don't hide a flood behind a lone carriage return" with scenarios {
-  expect_bad_data(
+test "ditto marks don't hide a flood behind a lone carriage return" {
+  readings = "time,height,note\n2010-01-02T00:00:00Z,1,\"\r2010-01-03T00:00:00Z,6,\"\n"
+  expect_refused(
+    Files { ratings: six_rows, readings },
     "standard input: line 2: a quote isn't closed on its line, and takes in another line of data",
-    six_rows,
-    "time,height,note\n2010-01-02T00:00:00Z,1,\"\r2010-01-03T00:00:00Z,6,\"\n",
   )
 }
