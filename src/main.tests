@@ -4,7 +4,7 @@ import server/scenarios { CommandResult, run_command, start_command }
 with scenarios
 
 // The first table follows `flow = 10 * height ^ 2`, and the second is half as much again.
-const two_tables = """
+pub const two_tables = """
   from,height,flow
   2000-01-01,1,10
   2000-01-01,4,160
@@ -12,12 +12,12 @@ const two_tables = """
   2002-10-01,4,240
   """
 
-const scoured = """
+pub const scoured = """
   begins,complete,shift
   2001-01-01,2001-01-11,0.5
   """
 
-const five_readings = """
+pub const five_readings = """
   time,height
   2000-06-01T00:00:00Z,1
   2000-06-01T06:00:00.25+02:00,2
@@ -26,13 +26,36 @@ const five_readings = """
   2002-10-01T00:00:00Z,0.5
   """
 
-const usual_files = Files { ratings: two_tables, readings: five_readings, corrections: scoured }
+pub const usual_files = Files { ratings: two_tables, readings: five_readings, corrections: scoured }
 
-// Its curve passes the greatest flow within a metre of its top.
-const steep = "from,height,flow\n2000-01-01,1,10\n2000-01-01,2,10000000"
+pub const square_law = """
+  from,height,flow
+  2000-10-01,1,10
+  2000-10-01,2,40
+  2000-10-01,4,160
+  """
+
+pub const six_rows = """
+  from,height,flow
+  2005-10-01,0.20,0
+  2005-10-01,0.80,8.68
+  2005-10-01,1.50,35.5
+  2005-10-01,2.50,100
+  2005-10-01,3.50,193
+  2005-10-01,5.00,491
+  """
+
+pub const dredged = """
+  begins,complete,shift,fade_from,fade_to
+  2008-12-01,2009-02-01,0.18,1.5,3.5
+  """
 
 // Each is saved under its field's name, for a command line to use.
-data Files { ratings: [u8] = [], readings: [u8] = [], corrections: [u8] = "begins,complete,shift" }
+pub data Files {
+  ratings: [u8] = [],
+  readings: [u8] = [],
+  corrections: [u8] = "begins,complete,shift",
+}
 
 fn with_files(files: Files, scene: fn()) {
   Files { ratings, readings, corrections } = files
@@ -45,7 +68,7 @@ fn with_files(files: Files, scene: fn()) {
 }
 
 // If the command line has a `-`, the readings are on standard input, and not in their file.
-fn run_tool(command_line: Str, files: Files = Files {}) -> CommandResult {
+pub fn run_tool(command_line: Str, files: Files = Files {}) -> CommandResult {
   is_piped = command_line.words().has("-")
   input = if is_piped { files.readings } else { [] }
   saved = if is_piped { Files { ..files, readings: [] } } else { files }
@@ -55,14 +78,8 @@ fn run_tool(command_line: Str, files: Files = Files {}) -> CommandResult {
   outcome else panic("the command was run")
 }
 
-fn error_exit(exit_code: u8, message: Str) -> CommandResult {
+pub fn error_exit(exit_code: u8, message: Str) -> CommandResult {
   CommandResult { exit_code, stderr: "riverflow: {message}\n" }
-}
-
-// Every command has to refuse the files as bad data, with this message and no output.
-fn expect_refused(files: Files, message: Str) {
-  command = each("convert", "compare", "floods --threshold 200")
-  expect run_tool("{command} ratings - --corrections corrections", files) == error_exit(1, message)
 }
 
 test "convert lists both flows of each reading, and what they rest on" {
@@ -87,26 +104,6 @@ test "made-up readings run from the first day through the last, and can be compa
   expect run_tool("make-up --from 2000-01-01 --to 2000-01-01 --interval 0s").exit_code == 2
 }
 
-test "bad data is refused before anything is printed" {
-  expect run_tool("convert readings readings", usual_files)
-    == error_exit(1, "readings: there's no column named from")
-  expect run_tool("convert ratings readings", Files { ratings: two_tables, readings: [0xe9] })
-    == error_exit(1, "readings: the text isn't UTF-8")
-
-  expect_refused(
-    Files { ratings: two_tables, readings: "time,height\n1999-12-31T23:59:59Z,1" },
-    "the reading at 1999-12-31T23:59:59.000Z is older than every table",
-  )
-  expect_refused(
-    Files { ratings: two_tables, readings: "{five_readings}\n2003-01-01T00:00:00Z,9999" },
-    "the reading at 2003-01-01T00:00:00.000Z is 9999.000 m, more than 20.000 m beyond its table",
-  )
-  expect_refused(
-    Files { ratings: steep, readings: "time,height\n2003-01-01T00:00:00Z,9" },
-    "the reading at 2003-01-01T00:00:00.000Z would be over 100000000.000 m3/s",
-  )
-}
-
 test "a missing file or a wrong command line ends with 2" {
   expect run_tool("convert ratings x", usual_files)
     == error_exit(2, "\"x\": no such file or folder")
@@ -119,21 +116,6 @@ test "a reader that goes away ends the tool with 141" {
     process.close_output()
     expect process.wait_for_exit(1m) == 141
   })
-}
-
-// Changes one byte of one file, or cuts the file off there.
-test "damaged input is used or refused" (position: u16, new_byte: u8?) {
-  fading = "begins,complete,shift,fade_from,fade_to\n2001-01-01,2001-01-11,0.5,1.9,2.5"
-  (at, corrections) = each((0, scoured), (1, scoured), (2, scoured), (2, fading))
-  command = each("convert", "compare", "floods --threshold 50")
-  var texts = [two_tables, five_readings, corrections].map(text => copy text.bytes)
-  edit damaged = texts[at]
-  offset = Int(position) % damaged.size
-  if new_byte is some(byte) { damaged[offset] = byte } else { damaged.truncate(offset) }
-
-  files = Files { ratings: texts[0], readings: texts[1], corrections: texts[2] }
-  outcome = run_tool("{command} ratings readings --corrections corrections", files)
-  expect outcome.exit_code == 0 or (outcome.exit_code == 1 and outcome.stdout.is_empty())
 }
 
 // The bed was scoured in 2001, so that year's flood was bigger than 2000's, though it stood lower.
@@ -241,13 +223,6 @@ test "a record with no readings can be converted, but not compared" {
   files = Files { ratings: two_tables, readings: "time,height\n" }
   expect run_tool("convert ratings -", files).stdout.lines().size == 1
   expect run_tool("compare ratings -", files) == error_exit(1, "there are no readings to compare")
-}
-
-test "a correction that is older than every table is refused" {
-  expect_refused(
-    Files { ..usual_files, corrections: "begins,complete,shift\n1991-01-01,2001-01-11,0.5" },
-    "corrections: line 2: the correction begins before every table",
-  )
 }
 
 type Day = Int where 1 <= it <= 9
@@ -408,22 +383,6 @@ test "if no row differs by a tenth, the curve goes through the two ends" {
     == CommandResult { stdout: expected }
 }
 
-test "a table that lists only one flow is refused, even if no reading uses it" {
-  ratings = """
-    from,height,flow
-    2000-10-01,1,10
-    2000-10-01,2,40
-    2005-10-01,0.2,0
-    2005-10-01,1,10
-    2005-10-01,2,10
-    """
-  readings = "time,height\n2001-01-01T00:00:00Z,1.5"
-  expect_refused(
-    Files { ratings, readings },
-    "ratings: the table from 2005-10-01 lists the same flow in every row that flows",
-  )
-}
-
 test "a peak is marked if the year's water was above its table, but not for low water" {
   ratings = """
     from,height,flow
@@ -534,13 +493,6 @@ test "the new peak is marked for water above the table as read or as corrected" 
 const flood_header = """
   start,end,cover,old_time,old_peak,old_basis,old_rank,old_years,old_excess,old_excess_basis,new_time,new_peak,new_basis,new_rank,new_years,new_excess,new_excess_basis
 
-  """
-
-const square_law = """
-  from,height,flow
-  2000-10-01,1,10
-  2000-10-01,2,40
-  2000-10-01,4,160
   """
 
 test "by default, high readings 120 hours apart are one flood, and no further" {
@@ -761,40 +713,10 @@ test "--threshold is needed, above zero, and written as a table's flows are" {
   expect run_tool("floods ratings - --threshold 1 --apart=-1h", files).exit_code == 2
 }
 
-test "floods refuses what convert does, in the same words" {
-  (operands, ratings, readings) = each(
-    ("readings readings", two_tables, five_readings),
-    ("ratings x", two_tables, five_readings),
-    ("ratings readings --corrections ratings", two_tables, five_readings),
-    ("ratings -", two_tables, "time,height\n1999-12-31T23:59:59Z,1"),
-    ("ratings -", two_tables, five_readings + "\n2003-01-01T00:00:00Z,9999"),
-    ("ratings -", steep, "time,height\n2003-01-01T00:00:00Z,9"),
-  )
-
-  files = Files { ratings, readings }
-  outcome = run_tool("floods {operands} --threshold 1", files)
-  expect outcome.exit_code != 0 and outcome == run_tool("convert {operands}", files)
-}
-
 test "--help gives the columns of a fade" {
   help = run_tool("{each("convert", "compare", "floods")} --help").stdout
   expect help.contains("fade_from") and help.contains("fade_to")
 }
-
-const six_rows = """
-  from,height,flow
-  2005-10-01,0.20,0
-  2005-10-01,0.80,8.68
-  2005-10-01,1.50,35.5
-  2005-10-01,2.50,100
-  2005-10-01,3.50,193
-  2005-10-01,5.00,491
-  """
-
-const dredged = """
-  begins,complete,shift,fade_from,fade_to
-  2008-12-01,2009-02-01,0.18,1.5,3.5
-  """
 
 test "a correction fades out between its two heights" {
   readings = """
@@ -1006,80 +928,6 @@ test "floods uses the faded shifts" {
     == CommandResult { stdout: flood_header + expected }
 }
 
-test "a fade with a missing column is refused, with its line" {
-  corrections = """
-    begins,complete,shift,fade_to
-    2006-01-01,2006-02-01,0.05,
-    2008-12-01,2009-02-01,0.18,3.5
-    """
-  readings = "time,height\n2009-03-01T00:00:00Z,2.5\n"
-  expect_refused(
-    Files { ratings: six_rows, readings, corrections },
-    "corrections: line 3: only one of fade_from and fade_to is given",
-  )
-}
-
-test "a fade of no length is refused, with its line" {
-  corrections = """
-    begins,complete,shift,fade_from,fade_to
-    2008-12-01,2009-02-01,-0.14,2.5,2.5
-    """
-  readings = "time,height\n2009-03-01T00:00:00Z,2.5\n"
-  expect_refused(
-    Files { ratings: six_rows, readings, corrections },
-    "corrections: line 2: fade_to isn't above fade_from",
-  )
-}
-
-// It would look up 2 m at 2.5, and 2.2 m at 2.2.
-test "every command refuses a fade that would give higher water less flow" {
-  corrections = "{dredged}\n2010-01-01,2010-01-01,0.5,2,2.2"
-  readings = "time,height\n2010-03-01T00:00:00Z,2\n2010-03-01T01:00:00Z,2.2\n"
-  expect_refused(
-    Files { ratings: six_rows, readings, corrections },
-    "corrections: line 3: the shift is over fade_to - fade_from, so higher water would get less flow",
-  )
-}
-
-test "a table that starts above 5 m needs its dry row, even if no reading uses it" {
-  (lowest, highest, reading) =
-    each(("251", "254", "2005-01-01T00:00:00Z,252"), ("5.001", "8", "2001-01-01T00:00:00Z,2"))
-  ratings = "{square_law}\n2004-03-01,{lowest},10\n2004-03-01,{highest},160\n"
-  readings = "time,height\n{reading}\n"
-  expect_refused(
-    Files { ratings, readings },
-    "ratings: the table from 2004-03-01 starts above 5.000 m, so add a row for the dry height, with a flow of 0",
-  )
-}
-
-test "a logger's code for no reading isn't taken for a height" {
-  code = each("-9999.000", "99.990")
-  readings = """
-    time,height
-    2010-01-01T00:00:00Z,1
-    2010-01-01T01:00:00Z,4
-    2010-01-01T02:00:00Z,{code}
-    2010-01-01T03:00:00Z,4
-    2010-01-01T04:00:00Z,1
-    """
-  expect_refused(
-    Files { ratings: six_rows, readings },
-    "the reading at 2010-01-01T02:00:00.000Z is {code} m, more than 20.000 m beyond its table",
-  )
-}
-
-// The correction would bring it within 20 m, and the later table reaches higher.
-test "a reading is too far out by its own table, and its height as read" {
-  ratings = "{six_rows}\n2016-03-01,0.35,0\n2016-03-01,1,8.82\n2016-03-01,9,1500\n"
-  readings =
-    "time,height\n2010-01-01T00:00:00Z,2\n2010-01-01T06:00:00Z,25.001\n2010-01-01T12:00:00Z,2\n"
-  corrections = "begins,complete,shift\n2009-01-01,2009-01-01,-0.5\n"
-  expect_refused(
-    Files { ratings, readings, corrections },
-    "the reading at 2010-01-01T06:00:00.000Z is 25.001 m, more than 20.000 m beyond its table",
-  )
-}
-
 test "a reading just 20 m beyond its table is an estimate, however it's corrected" {
   ratings = """
     from,height,flow
@@ -1114,15 +962,6 @@ test "a reading just 20 m beyond its table is an estimate, however it's correcte
     == CommandResult { stdout: expected }
 }
 
-test "misspelled fade headings aren't ignored" {
-  readings = "time,height\n2010-01-01T00:00:00Z,4.5\n"
-  corrections = "begins,complete,shift,fade from,fade to\n2008-12-01,2009-02-01,0.18,1.5,3.5\n"
-  expect_refused(
-    Files { ratings: six_rows, readings, corrections },
-    "corrections: the heading \"fade from\" has to be fade_from or fade_to, or not contain \"fade\"",
-  )
-}
-
 test "a fade's headings may have capitals, and notes and readings may mention fades" {
   corrections = """
     begins,complete,shift,Fade_From,FADE_TO,note
@@ -1142,38 +981,4 @@ test "a fade's headings may have capitals, and notes and readings may mention fa
   files = Files { ratings: six_rows, readings, corrections }
   expect run_tool("convert ratings - --corrections corrections", files)
     == CommandResult { stdout: expected }
-}
-
-test "a table's date doesn't lose its offset" {
-  ratings = """
-    from,height,flow
-    2000-10-01,1,10
-    2000-10-01,2,40
-    2010-01-02-08:00,1,20
-    2010-01-02-08:00,2,80
-    """
-  readings = "time,height\n2010-01-02T01:00:00Z,1\n"
-  expect_refused(
-    Files { ratings, readings },
-    "ratings: line 4: from: a date can't have an offset, since days begin at midnight UTC",
-  )
-}
-
-test "a correction's dates don't lose their offsets" {
-  (dates, column) =
-    each(("2010-01-02+10:00,2010-02-01", "begins"), ("2010-01-02,2010-02-01Z", "complete"))
-  readings = "time,height\n2010-01-02T01:00:00Z,1\n"
-  corrections = "begins,complete,shift\n{dates},0.1\n"
-  expect_refused(
-    Files { ratings: six_rows, readings, corrections },
-    "corrections: line 2: {column}: a date can't have an offset, since days begin at midnight UTC",
-  )
-}
-
-test "ditto marks don't hide a flood behind a lone carriage return" {
-  readings = "time,height,note\n2010-01-02T00:00:00Z,1,\"\r2010-01-03T00:00:00Z,6,\"\n"
-  expect_refused(
-    Files { ratings: six_rows, readings },
-    "standard input: line 2: a quote isn't closed on its line, and takes in another line of data",
-  )
 }
