@@ -91,8 +91,27 @@ test "made-up readings run from the first day through the last, and can be compa
   expect run_tool("make-up --from 2000-01-01 --to 2000-01-01 --interval 0s").exit_code == 2
 }
 
+test "a seed always makes up the same readings" {
+  expected = """
+    time,height
+    2000-02-28T00:00:00Z,0.995
+    2000-02-28T10:00:00Z,1.950
+    2000-02-28T20:00:00Z,2.022
+    2000-02-29T06:00:00Z,1.930
+    2000-02-29T16:00:00Z,1.802
+    2000-03-01T02:00:00Z,1.674
+    2000-03-01T12:00:00Z,1.559
+    2000-03-01T22:00:00Z,2.313
+
+    """
+  expect run_tool("make-up --from 2000-02-28 --to 2000-03-01 --interval 10h --seed 7")
+    == CommandResult { stdout: expected }
+}
+
 test "a missing file or a wrong command line ends with 2" {
   expect run_tool("convert ratings x", usual_files)
+    == error_exit(2, "\"x\": no such file or folder")
+  expect run_tool("floods ratings readings --corrections x --threshold 50", usual_files)
     == error_exit(2, "\"x\": no such file or folder")
   expect run_tool("convert ratings", usual_files).exit_code == 2
 }

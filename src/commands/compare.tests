@@ -1,6 +1,6 @@
 // The report that `compare` prints, and its options.
 import server/scenarios { CommandResult }
-import ../main { Files, dredged, error_exit, run_tool, scoured, six_rows, two_tables }
+import ../main { Files, dredged, error_exit, run_tool, scoured, six_rows, square_law, two_tables }
 
 with scenarios
 
@@ -48,6 +48,44 @@ test "compare ranks the peaks, adds up the volumes and marks the estimates" {
   files = Files { ratings: two_tables, readings: three_crests, corrections: scoured }
   expect run_tool("compare ratings - --corrections corrections", files)
     == CommandResult { stdout: expected }
+}
+
+test "years with equal peaks share a rank" {
+  readings = """
+    time,height
+    2001-01-01T00:00:00Z,1
+    2001-01-02T00:00:00Z,4
+    2002-01-01T00:00:00Z,4
+    2002-01-02T00:00:00Z,2
+    2003-01-01T00:00:00Z,2
+    """
+  expected = """
+    Readings: 5, from 2001-01-01 to 2003-01-01
+    Beyond the table: 0 by the old method, 0 by the new
+    An e marks an estimate: a figure that uses a reading beyond the table.
+
+    Flood peaks, in m3/s: the highest flow of each water year (October to September)
+    Rank  Was  Move  Year    Old date  Old peak      New date  New peak    Change
+       1    1        2001  2001-01-02   160.000    2001-01-02   160.000      0.0%
+       1    1        2002  2002-01-01   160.000    2002-01-01   160.000      0.0%
+       3    3        2003  2003-01-01    40.000    2003-01-01    40.000      0.0%
+
+    Volumes, in m3, over the days that the readings cover
+    Year  Days  Old volume    New volume    Change
+    2001   1.0   7,344,000     7,344,000      0.0%
+    2002   1.0   8,640,000     8,640,000      0.0%
+    2003   0.0           0             0      0.0%
+     All   2.0  15,984,000    15,984,000      0.0%
+
+    Largest differences in m3/s: the worst reading in each stretch of a table
+    The methods agree on every reading.
+
+    Largest differences in percent: the worst reading in each stretch of a table
+    The methods agree on every reading.
+
+    """
+  files = Files { ratings: square_law, readings }
+  expect run_tool("compare ratings readings", files) == CommandResult { stdout: expected }
 }
 
 test "compare uses and prints the faded shifts" {
@@ -269,4 +307,43 @@ test "--top limits the differences, and there may be none" {
   listed = Files { ..files, readings: "time,height\n2000-01-01T00:00:00Z,4" }
   expect run_tool("compare ratings -", listed).stdout
     .ends_with("The methods agree on every reading.\n")
+}
+
+test "an option that's given twice takes its last value" {
+  readings = """
+    time,height
+    2001-09-29T00:00:00Z,1.5
+    2001-09-30T00:00:00Z,3
+    2001-10-01T00:00:00Z,5
+    2001-10-02T00:00:01Z,0.5
+    2001-10-02T12:00:01Z,1
+    """
+  expected = """
+    Readings: 5, from 2001-09-29 to 2001-10-02
+    Beyond the table: 2 by the old method, 2 by the new
+    An e marks an estimate: a figure that uses a reading beyond the table.
+
+    Flood peaks, in m3/s: the highest flow of each water year (October to September)
+    Rank  Was  Move  Year    Old date  Old peak      New date  New peak    Change
+       1    1        2002  2001-10-01   220.000 e  2001-10-01   250.000 e  +13.6% e
+       2    2        2001  2001-09-30   100.000    2001-09-30    90.000    -10.0%
+
+    Volumes, in m3, over the days that the readings cover
+    Year  Days  Old volume    New volume    Change
+    2001   1.5   9,720,000     8,748,000    -10.0%
+    2002   1.0   9,720,000 e  11,070,000 e  +13.9% e
+     All   2.5  19,440,000 e  19,818,000 e   +1.9% e
+
+    Largest differences in m3/s: the worst reading in each stretch of a table
+         Table     Stretch                  Time  Height  Shift  Old flow    New flow    Change
+    2000-10-01  over 4.000  2001-10-01T00:00:00Z   5.000  0.000   220.000 e   250.000 e  +13.6% e
+
+    Largest differences in percent: the worst reading in each stretch of a table
+         Table      Stretch                  Time  Height  Shift  Old flow    New flow    Change
+    2000-10-01  under 1.000  2001-10-02T00:00:01Z   0.500  0.000     0.000 e     2.500 e  from 0 e
+
+    """
+  files = Files { ratings: square_law, readings }
+  expect run_tool("compare ratings readings --top 3 --max-gap 24h --top 1", files)
+    == CommandResult { stdout: expected }
 }

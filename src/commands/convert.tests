@@ -18,6 +18,29 @@ test "convert lists both flows of each reading, and what they rest on" {
     == CommandResult { stdout: expected }
 }
 
+test "a spreadsheet's ratings are read, and a reading's table goes by its time in UTC" {
+  ratings = "\u{feff}Flow, From ,Height,Note\r\n"
+    + "15,2002-10-01 00:00:00,1,\"new weir, left bank\"\r\n"
+    + "10,2000-10-01,1,\r\n"
+    + "240,2002-10-01 00:00:00,4,\r\n"
+    + "160,2000-10-01,4,\"silt\r\nand gravel\"\r\n"
+  readings = """
+    height,time
+    2,2002-10-01T01:59:59.25+02:00
+    2,2002-09-30T16:00:00-08:00
+    3,2002-10-01T06:00:00Z
+    """
+  expected = """
+    time,height,table,shift,old_flow,old_basis,new_flow,new_basis
+    2002-09-30T23:59:59.250Z,2.000,2000-10-01,0.000,60.000,table,40.000,table
+    2002-10-01T00:00:00Z,2.000,2002-10-01,0.000,90.000,table,60.000,table
+    2002-10-01T06:00:00Z,3.000,2002-10-01,0.000,165.000,table,135.000,table
+
+    """
+  files = Files { ratings, readings }
+  expect run_tool("convert ratings -", files) == CommandResult { stdout: expected }
+}
+
 // Beyond the table
 
 test "floods go on rising above a table whose last two rows list the same flow" {
@@ -172,6 +195,48 @@ test "a reading just 20 m beyond its table is an estimate, however it's correcte
 }
 
 // Corrections
+
+test "a correction phases in, and ends when the next one or a new table takes over" {
+  ratings = """
+    from,height,flow
+    2000-10-01,1,10
+    2000-10-01,2,40
+    2000-10-01,4,160
+    2001-06-06,1,20
+    2001-06-06,4,320
+    """
+  readings = """
+    time,height
+    2001-01-06T00:00:00Z,2
+    2001-01-10T12:00:00Z,2
+    2001-01-11T00:00:00Z,2
+    2001-06-05T00:00:00Z,2
+    2001-06-06T00:00:00Z,2
+    2001-06-11T00:00:00Z,2
+    2001-07-06T00:00:00Z,2
+    """
+  corrections = """
+    begins,complete,shift
+    2001-01-01,2001-01-11,0.2
+    2001-01-11,2001-01-11,-0.1
+    2001-06-01,2001-06-11,0.4
+    2001-07-01,2001-07-11,0.2
+    """
+  expected = """
+    time,height,table,shift,old_flow,old_basis,new_flow,new_basis
+    2001-01-06T00:00:00Z,2.000,2000-10-01,0.100,40.000,table,44.100,table
+    2001-01-10T12:00:00Z,2.000,2000-10-01,0.190,40.000,table,47.961,table
+    2001-01-11T00:00:00Z,2.000,2000-10-01,-0.100,40.000,table,36.100,table
+    2001-06-05T00:00:00Z,2.000,2000-10-01,0.100,40.000,table,44.100,table
+    2001-06-06T00:00:00Z,2.000,2001-06-06,0.000,120.000,table,80.000,table
+    2001-06-11T00:00:00Z,2.000,2001-06-06,0.000,120.000,table,80.000,table
+    2001-07-06T00:00:00Z,2.000,2001-06-06,0.100,120.000,table,88.200,table
+
+    """
+  files = Files { ratings, readings, corrections }
+  expect run_tool("convert ratings readings --corrections corrections", files)
+    == CommandResult { stdout: expected }
+}
 
 type Day = Int where 1 <= it <= 9
 

@@ -62,6 +62,33 @@ test "--apart splits floods but not neighbours, and half a cubic metre goes up" 
     == CommandResult { stdout: flood_header + expected }
 }
 
+// Without the correction, the five days at 2.9 m would be under the threshold by both methods.
+test "a correction can join two floods, for the old method too" {
+  readings = """
+    time,height
+    2001-01-01T00:00:00Z,1
+    2001-01-02T00:00:00Z,3.8
+    2001-01-03T00:00:00Z,2.9
+    2001-01-04T00:00:00Z,2.9
+    2001-01-05T00:00:00Z,2.9
+    2001-01-06T00:00:00Z,2.9
+    2001-01-07T00:00:00Z,2.9
+    2001-01-08T00:00:00Z,3.6
+    2001-01-09T00:00:00Z,1
+    """
+  corrections = """
+    begins,complete,shift
+    2000-12-01,2000-12-01,0.3
+    """
+  expected = """
+    2001-01-02T00:00:00Z,2001-01-08T00:00:00Z,whole,2001-01-02T00:00:00Z,148.000,table,1,0.02,7257600,table,2001-01-02T00:00:00Z,168.100,estimate,1,0.02,11422080,estimate
+
+    """
+  files = Files { ratings: square_law, readings, corrections }
+  expect run_tool("floods ratings readings --corrections corrections --threshold 100", files)
+    == CommandResult { stdout: flood_header + expected }
+}
+
 test "a flood beside a gap or at an end of the record is partial" {
   readings = """
     time,height
