@@ -15,19 +15,33 @@ pub spec fn is_in_order(readings: [Reading]) -> Bool {
   }
 }
 
+// What one method makes of a reading. For the new method, the water is above the table if it's so
+// either as read or as corrected.
+pub data MethodResult { flow: Marked<Flow>, is_above_table: Bool }
+
 pub data Conversion {
   reading: Reading,
   table_index: Size,
   shift: Shift,
-  old_flow: Marked<Flow>,
-  new_flow: Marked<Flow>,
-  is_old_above_table: Bool,  // the height as read
-  is_new_above_table: Bool,  // the height either as read or as corrected
+  older: MethodResult,
+  newer: MethodResult,
+}
+
+pub type Method = older | newer
+
+pub fn Conversion.result_of(self, method: Method) -> MethodResult {
+  // Other claims go through this function, so they wouldn't notice if it mixed the methods up.
+  claim if method == :older { result == @older } else { result == @newer }
+
+  match method {
+    :older => @older
+    :newer => @newer
+  }
 }
 
 pub spec fn is_marked_if_above(conversion: Conversion) -> Bool {
-  (conversion.old_flow.is_estimate or not conversion.is_old_above_table)
-    and (conversion.new_flow.is_estimate or not conversion.is_new_above_table)
+  (conversion.older.flow.is_estimate or not conversion.older.is_above_table)
+    and (conversion.newer.flow.is_estimate or not conversion.newer.is_above_table)
 }
 
 pub type Unconvertible = no_table(Reading) | too_far(Reading) | too_high(Reading)
@@ -138,11 +152,11 @@ spec fn is_converted(tables: [Table], schedule: Schedule, conversion: Conversion
       conversion.reading.time,
       conversion.reading.height,
     )
-    and new_flow(table, schedule, conversion.reading) == conversion.new_flow
-    and agrees_with_rows(table, conversion.reading.height, conversion.old_flow.value)
-    and conversion.old_flow.is_estimate == table.is_beyond(conversion.reading.height)
-    and conversion.is_old_above_table == table.is_above(conversion.reading.height)
-    and conversion.is_new_above_table
+    and new_flow(table, schedule, conversion.reading) == conversion.newer.flow
+    and agrees_with_rows(table, conversion.reading.height, conversion.older.flow.value)
+    and conversion.older.flow.is_estimate == table.is_beyond(conversion.reading.height)
+    and conversion.older.is_above_table == table.is_above(conversion.reading.height)
+    and conversion.newer.is_above_table
       == (table.is_above(conversion.reading.height)
         or table.is_above(conversion.reading.height + conversion.shift))
 }
@@ -208,10 +222,14 @@ pub fn convert(tables: [Table], schedule: Schedule, readings: [Reading]) -> List
       reading,
       table_index,
       shift,
-      old_flow: Marked { value: old_value, is_estimate: table.is_beyond(reading.height) },
-      new_flow: new_flow(table, schedule, reading) else fail Unconvertible.too_high(reading),
-      is_old_above_table: table.is_above(reading.height),
-      is_new_above_table: table.is_above(reading.height) or table.is_above(reading.height + shift),
+      older: MethodResult {
+        flow: Marked { value: old_value, is_estimate: table.is_beyond(reading.height) },
+        is_above_table: table.is_above(reading.height),
+      },
+      newer: MethodResult {
+        flow: new_flow(table, schedule, reading) else fail Unconvertible.too_high(reading),
+        is_above_table: table.is_above(reading.height) or table.is_above(reading.height + shift),
+      },
     }
 
     prove is_converted(tables, schedule, converted)

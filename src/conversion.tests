@@ -21,27 +21,27 @@ fn convert_one(height: Height, shift: Shift) -> Conversion {
 
 test "the old method is straight and ignores corrections" {
   conversion = convert_one(2, shift: 0.5)
-  expect conversion.old_flow == Marked { value: 60, is_estimate: false }
-  expect conversion.new_flow == Marked { value: 62.5, is_estimate: false }
+  expect conversion.older.flow == Marked { value: 60, is_estimate: false }
+  expect conversion.newer.flow == Marked { value: 62.5, is_estimate: false }
 }
 
 test "a correction can't hide that a reading was beyond the table" {
   conversion = convert_one(4.1, shift: -0.1)
-  expect conversion.old_flow == Marked { value: 165, is_estimate: true }
-  expect conversion.new_flow == Marked { value: 160, is_estimate: true }
+  expect conversion.older.flow == Marked { value: 165, is_estimate: true }
+  expect conversion.newer.flow == Marked { value: 160, is_estimate: true }
 }
 
 test "a reading that a correction moves beyond the table is an estimate" {
   conversion = convert_one(1, shift: -0.5)
-  expect conversion.old_flow == Marked { value: 10, is_estimate: false }
-  expect conversion.new_flow == Marked { value: 2.5, is_estimate: true }
+  expect conversion.older.flow == Marked { value: 10, is_estimate: false }
+  expect conversion.newer.flow == Marked { value: 2.5, is_estimate: true }
 }
 
 test "both methods change table at midnight UTC, and the correction ends there" {
   tables = [table_of([(1, 20), (4, 320)], "2001-02-01"), table_of([(1, 10), (4, 160)])]
   readings = [reading_at("2001-02-01T00:59:59+01:00", 1), reading_at("2001-02-01T00:00:00Z", 1)]
   conversions = convert(tables, shifted_by(1), readings)
-  expect conversions.map(c => (c.table_index, c.shift, c.old_flow.value, c.new_flow.value))
+  expect conversions.map(c => (c.table_index, c.shift, c.older.flow.value, c.newer.flow.value))
     == [(1, 1, 10, 40), (0, 0, 20, 20)]
 }
 
@@ -52,7 +52,7 @@ test "a reading is refused if it has no table, or too great a flow" {
 
 test "a reading is refused if it's more than 20 m beyond the table, as read" {
   expect convert_one(each(-19.001, 24.001, 4000), shift: each(-1, 0, 1)) fails :too_far(_)
-  expect convert_one(each(-19, -9.99, 24), shift: each(-1, 0, 1)).new_flow.is_estimate
+  expect convert_one(each(-19, -9.99, 24), shift: each(-1, 0, 1)).newer.flow.is_estimate
 }
 
 // The correction keeps the new flow inside the table, so only the old one can be too great.
@@ -62,7 +62,7 @@ fn convert_steep(height: Height) -> Conversion {
 }
 
 test "an old flow can reach the limit, but not pass it" {
-  expect convert_steep(3).old_flow.value == max_flow
+  expect convert_steep(3).older.flow.value == max_flow
   expect convert_steep(3.001) fails :too_high(_)
 }
 
@@ -152,13 +152,13 @@ test "fades match a plain version, and are refused just when the corrected heigh
   readings = heights.map(height => Reading { time: now, height: Metres.units(height) })
   corrected = convert(tables, schedule, readings)
   uncorrected = convert(tables, Schedule(), readings)
-  expect corrected.map(c => c.new_flow.value).is_sorted()
+  expect corrected.map(c => c.newer.flow.value).is_sorted()
 
   for at, height in heights {
     (earlier, later) = (first.plain_shift(height), second.plain_shift(height))
     change = (F64((later - earlier) * min(hours, 24)) / 24.0).round_half_even()
     expect F64(corrected[at].shift.units) == F64(earlier) + change
-    expect corrected[at].old_flow == uncorrected[at].old_flow
+    expect corrected[at].older.flow == uncorrected[at].older.flow
 
     if hours >= 24 and second.fade is some(fade) and height >= fade.from + fade.length {
       expect corrected[at] == uncorrected[at]

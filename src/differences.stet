@@ -24,10 +24,10 @@ fn stretch_of(table: Table, height: Height) -> Stretch {
 
 // A change from no flow is an infinite share, so the amount breaks ties.
 fn size_of(converted: Conversion, measure: Measure) -> (F64, F64) {
-  amount = F64((converted.new_flow.value - converted.old_flow.value).units.abs())
+  amount = F64((converted.newer.flow.value - converted.older.flow.value).units.abs())
   match measure {
     :amount => (amount, amount)
-    :share => (amount / F64(converted.old_flow.value.units), amount)
+    :share => (amount / F64(converted.older.flow.value.units), amount)
   }
 }
 
@@ -37,11 +37,11 @@ pub fn largest(tables: [Table], record: [Conversion], measure: Measure) -> List<
   claim every difference in result { record.has(difference.converted) }
 
   // The report says that the methods agree on every reading if this is empty.
-  claim result.is_empty() == record.all(one => one.new_flow.value == one.old_flow.value)
+  claim result.is_empty() == record.all(one => one.newer.flow.value == one.older.flow.value)
 
   var worst = Map<(Size, Stretch), Conversion>()
   for converted in record {
-    if converted.new_flow.value == converted.old_flow.value { continue }
+    if converted.newer.flow.value == converted.older.flow.value { continue }
 
     stretch = stretch_of(tables[converted.table_index], converted.reading.height)
     edit kept = worst.get_or_insert((converted.table_index, stretch), converted)

@@ -1,8 +1,7 @@
 // Finds the floods in a record, and measures each by both methods, which share one list of them.
-import ./conversion { Conversion }
+import ./conversion { Conversion, Method }
 import ./marked { Marked }
-import ./periods { is_peak_of }
-import ./totals { Microlitres, Peak, Sample }
+import ./totals { Microlitres, Peak, has_estimate, is_peak_of }
 import ./units { Flow }
 
 pub data Rules { threshold: Flow, apart: Duration, max_gap: Duration }
@@ -17,9 +16,10 @@ pub data History { floods: List<Flood>, covered: Duration }
 data Extent { first: Size, last: Size }
 
 fn is_high(converted: Conversion, threshold: Flow) -> Bool {
-  claim result == (converted.old_flow.value >= threshold or converted.new_flow.value >= threshold)
+  claim result
+    == (converted.older.flow.value >= threshold or converted.newer.flow.value >= threshold)
 
-  max(converted.old_flow.value, converted.new_flow.value) >= threshold
+  max(converted.older.flow.value, converted.newer.flow.value) >= threshold
 }
 
 // Whether the high reading at `later` belongs with the high reading before it, at `earlier`.
@@ -102,10 +102,10 @@ spec fn is_flood_of(flood: Flood, own: [Conversion]) -> Bool {
   own.size > 0
     and flood.start == own[0].reading.time
     and flood.end == own[own.size - 1].reading.time
-    and is_peak_of(flood.older.peak, own, one => one.old_flow, one => one.is_old_above_table)
-    and is_peak_of(flood.newer.peak, own, one => one.new_flow, one => one.is_new_above_table)
-    and flood.older.excess.is_estimate == own.any(one => one.old_flow.is_estimate)
-    and flood.newer.excess.is_estimate == own.any(one => one.new_flow.is_estimate)
+    and is_peak_of(flood.older.peak, own, :older)
+    and is_peak_of(flood.newer.peak, own, :newer)
+    and flood.older.excess.is_estimate == has_estimate(own, :older)
+    and flood.newer.excess.is_estimate == has_estimate(own, :newer)
 }
 
 fn flood_of(own: [Conversion], spans: [Duration], threshold: Flow, is_partial: Bool) -> Flood {
@@ -116,13 +116,13 @@ fn flood_of(own: [Conversion], spans: [Duration], threshold: Flow, is_partial: B
     start: own[0].reading.time,
     end: own[own.size - 1].reading.time,
     is_partial,
-    older: figures_of(periods.old_samples(own, spans), threshold),
-    newer: figures_of(periods.new_samples(own, spans), threshold),
+    older: figures_of(own, spans, :older, threshold),
+    newer: figures_of(own, spans, :newer, threshold),
   }
 }
 
-fn figures_of(samples: [Sample], threshold: Flow) -> Figures {
-  Figures { peak: totals.peak(samples), excess: totals.excess(samples, threshold) }
+fn figures_of(own: [Conversion], spans: [Duration], method: Method, threshold: Flow) -> Figures {
+  Figures { peak: totals.peak(own, method), excess: totals.excess(own, spans, method, threshold) }
 }
 
 spec fn is_during(flood: Flood, one: Conversion) -> Bool {
@@ -134,8 +134,8 @@ spec fn is_marked_for_high_water(flood: Flood, record: [Conversion]) -> Bool {
   Flood { older, newer, .. } = flood
   every one in record {
     if is_during(flood, one) {
-      (not one.is_old_above_table or (older.peak.flow.is_estimate and older.excess.is_estimate))
-        and (not one.is_new_above_table
+      (not one.older.is_above_table or (older.peak.flow.is_estimate and older.excess.is_estimate))
+        and (not one.newer.is_above_table
           or (newer.peak.flow.is_estimate and newer.excess.is_estimate))
     }
   }

@@ -55,7 +55,7 @@ test "each method has its own peak and excess, and an end reading counts for all
 test "an estimate in a dip marks that method's excess, and one outside the flood marks nothing" {
   var record = record_of([(0, 1, 1), (1, 60, 60), (2, 1, 1), (3, 60, 60), (4, 1, 1)])
   at = each(0, 2, 4)
-  record[at].new_flow.is_estimate = true
+  record[at].newer.flow.is_estimate = true
   flood = history(record, usual).floods[0]
   expect flood.newer.excess.is_estimate == (at == 2)
   expect not flood.older.excess.is_estimate and not flood.newer.peak.flow.is_estimate

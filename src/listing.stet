@@ -11,11 +11,11 @@ import ./units { Flow }
 pub const header = "time,height,table,shift,old_flow,old_basis,new_flow,new_basis\n"
 
 pub fn line(tables: [Table], converted: Conversion) -> Text {
-  claim result.ends_with(",{flow_cells(converted.old_flow)},{flow_cells(converted.new_flow)}\n")
+  claim result.ends_with(",{flow_cells(converted.older.flow)},{flow_cells(converted.newer.flow)}\n")
 
   reading = converted.reading
   from = tables[converted.table_index].from
-  flows = "{flow_cells(converted.old_flow)},{flow_cells(converted.new_flow)}"
+  flows = "{flow_cells(converted.older.flow)},{flow_cells(converted.newer.flow)}"
   "{time_text(reading.time)},{reading.height},{from},{converted.shift},{flows}\n"
 }
 

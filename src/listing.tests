@@ -1,4 +1,5 @@
 // The list of floods is compared with a plain version, which uses none of the code that it checks.
+import ./conversion { MethodResult }
 import ./flooding { Rules }
 import ./recurrence
 import ./samples { converted }
@@ -18,13 +19,18 @@ data Limits { tenths: Int, apart_seconds: Int, gap_seconds: Int }
 fn is_estimate(gauged: Gauged) -> Bool { gauged.basis is :below | :above }
 fn flow_of(tenths: Int) -> Flow { CubicMetresPerSecond.units(100 * tenths) }
 
+fn method_result(gauged: Gauged) -> MethodResult {
+  MethodResult {
+    flow: Marked { value: flow_of(gauged.tenths), is_estimate: is_estimate(gauged) },
+    is_above_table: gauged.basis == :above,
+  }
+}
+
 fn conversion_of(point: Point) -> Conversion {
   Conversion {
     ..converted(Moment.from_seconds(point.second), 1, 0, 0),
-    old_flow: Marked { value: flow_of(point.older.tenths), is_estimate: is_estimate(point.older) },
-    new_flow: Marked { value: flow_of(point.newer.tenths), is_estimate: is_estimate(point.newer) },
-    is_old_above_table: point.older.basis == :above,
-    is_new_above_table: point.newer.basis == :above,
+    older: method_result(point.older),
+    newer: method_result(point.newer),
   }
 }
 

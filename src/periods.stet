@@ -1,9 +1,8 @@
 // Sums up a record by both methods, for each water year and as a whole.
 import time
-import ./conversion { Conversion }
+import ./conversion { Conversion, Method }
 import ./marked { Marked }
-import ./totals { Microlitres, Peak, Sample }
-import ./units { Flow }
+import ./totals { Microlitres, Peak, has_estimate, is_peak_of }
 
 pub data Summary { peak: Peak, volume: Marked<Microlitres> }
 pub data Period { covered: Duration, older: Summary, newer: Summary }
@@ -21,35 +20,14 @@ fn water_year(moment: Moment) -> Int {
   Int(date.year) + if date.month >= first_month { 1 } else { 0 }
 }
 
-// The peak is the greatest flow, at a time when it was reached, and is an estimate just when a
-// reading that reached it is, or any reading was above its table.
-pub spec fn is_peak_of(
-  peak: Peak,
-  record: [Conversion],
-  flow: fn(Conversion) -> Marked<Flow>,
-  is_above_table: fn(Conversion) -> Bool,
-) -> Bool {
-  record.all(one => flow(one).value <= peak.flow.value)
-    and record.any(one => flow(one).value == peak.flow.value and one.reading.time == peak.time)
-    and peak.flow.is_estimate
-      == (record.any(one => flow(one).value == peak.flow.value and flow(one).is_estimate)
-        or record.any(one => is_above_table(one)))
-}
-
 // A volume is an estimate just when one of its readings is.
-spec fn is_summary_of(
-  summary: Summary,
-  record: [Conversion],
-  flow: fn(Conversion) -> Marked<Flow>,
-  is_above_table: fn(Conversion) -> Bool,
-) -> Bool {
-  summary.volume.is_estimate == record.any(one => flow(one).is_estimate)
-    and is_peak_of(summary.peak, record, flow, is_above_table)
+spec fn is_summary_of(summary: Summary, record: [Conversion], method: Method) -> Bool {
+  summary.volume.is_estimate == has_estimate(record, method)
+    and is_peak_of(summary.peak, record, method)
 }
 
 spec fn is_period_of(period: Period, record: [Conversion]) -> Bool {
-  is_summary_of(period.older, record, one => one.old_flow, one => one.is_old_above_table)
-    and is_summary_of(period.newer, record, one => one.new_flow, one => one.is_new_above_table)
+  is_summary_of(period.older, record, :older) and is_summary_of(period.newer, record, :newer)
 }
 
 fn period_of(record: [Conversion], spans: [Duration]) -> Period {
@@ -58,31 +36,13 @@ fn period_of(record: [Conversion], spans: [Duration]) -> Period {
 
   Period {
     covered: totals.covered(spans),
-    older: summary_of(old_samples(record, spans)),
-    newer: summary_of(new_samples(record, spans)),
+    older: summary_of(record, spans, :older),
+    newer: summary_of(record, spans, :newer),
   }
 }
 
-pub fn old_samples(record: [Conversion], spans: [Duration]) -> List<Sample> {
-  List.filled_by(record.size, at => Sample {
-    time: record[at].reading.time,
-    flow: record[at].old_flow,
-    is_above_table: record[at].is_old_above_table,
-    span: spans[at],
-  })
-}
-
-pub fn new_samples(record: [Conversion], spans: [Duration]) -> List<Sample> {
-  List.filled_by(record.size, at => Sample {
-    time: record[at].reading.time,
-    flow: record[at].new_flow,
-    is_above_table: record[at].is_new_above_table,
-    span: spans[at],
-  })
-}
-
-fn summary_of(samples: [Sample]) -> Summary {
-  Summary { peak: totals.peak(samples), volume: totals.volume(samples) }
+fn summary_of(record: [Conversion], spans: [Duration], method: Method) -> Summary {
+  Summary { peak: totals.peak(record, method), volume: totals.volume(record, spans, method) }
 }
 
 spec fn readings_of(year: Int, record: [Conversion]) -> [Conversion] {
@@ -107,8 +67,8 @@ pub fn summarize(record: [Conversion], max_gap: Duration) -> Periods {
   // A year in which the water was above its table never has an unmarked peak by that method.
   claim every year in result.years {
     every one in readings_of(year.number, record) {
-      (year.period.older.peak.flow.is_estimate or not one.is_old_above_table)
-        and (year.period.newer.peak.flow.is_estimate or not one.is_new_above_table)
+      (year.period.older.peak.flow.is_estimate or not one.older.is_above_table)
+        and (year.period.newer.peak.flow.is_estimate or not one.newer.is_above_table)
     }
   }
 

@@ -2,7 +2,7 @@ import ./conversion { Reading }
 import ./corrections { Correction, Schedule }
 import ./rating { Table }
 import ./samples { converted, moment, table_of }
-import ./units { Metres }
+import ./units { Flow, Metres }
 
 test "a water year begins with October" {
   expect water_year(moment("2000-09-30T23:59:59Z")) == 2000
@@ -25,7 +25,9 @@ test "a year's figures come from its own readings, and the years add up to the w
   var now = moment("2000-09-20T00:00:00Z"), record: List<Conversion> = [converted(now, 1, first, 0)]
   for (days, old_flow, new_flow) in steps {
     now += 24h * (Int(days) + 1)
-    record.push(Conversion { ..converted(now, 1, 0, 0), old_flow, new_flow })
+    var next = converted(now, 1, 0, 0)
+    (next.older.flow, next.newer.flow) = (old_flow, new_flow)
+    record.push(next)
   }
 
   Periods { years, whole } = summarize(record, 24h * max_days)
@@ -38,10 +40,10 @@ test "a year's figures come from its own readings, and the years add up to the w
     (start, end) = (moment("{number - 1}-10-01T00:00:00Z"), moment("{number}-10-01T00:00:00Z"))
     own = record.filter(c => start <= c.reading.time < end)
     readings_seen += own.size
-    expect period.older.peak.flow.value == own.map(c => c.old_flow.value).max()
-    expect period.newer.peak.flow.value == own.map(c => c.new_flow.value).max()
-    expect period.older.volume.is_estimate == own.any(c => c.old_flow.is_estimate)
-    expect period.newer.volume.is_estimate == own.any(c => c.new_flow.is_estimate)
+    expect period.older.peak.flow.value == own.map(c => c.older.flow.value).max()
+    expect period.newer.peak.flow.value == own.map(c => c.newer.flow.value).max()
+    expect period.older.volume.is_estimate == own.any(c => c.older.flow.is_estimate)
+    expect period.newer.volume.is_estimate == own.any(c => c.newer.flow.is_estimate)
   }
 
   expect readings_seen == record.size
@@ -81,8 +83,8 @@ test "a peak is marked just when an estimate reached it, or that year's water wa
     is_corrected_above = own.any(c => c.reading.height + c.shift > tops[c.table_index])
 
     (older, newer) = (period.older.peak.flow, period.newer.peak.flow)
-    is_old_reached = own.any(c => c.old_flow.is_estimate and c.old_flow.value == older.value)
-    is_new_reached = own.any(c => c.new_flow.is_estimate and c.new_flow.value == newer.value)
+    is_old_reached = own.any(c => c.older.flow.is_estimate and c.older.flow.value == older.value)
+    is_new_reached = own.any(c => c.newer.flow.is_estimate and c.newer.flow.value == newer.value)
     expect older.is_estimate == (is_old_reached or is_read_above)
     expect newer.is_estimate == (is_new_reached or is_read_above or is_corrected_above)
   }

@@ -32,8 +32,8 @@ pub fn text(tables: [Table], record: [Conversion], max_gap: Duration, top: Top) 
 fn heading(record: [Conversion]) -> Text {
   first = time.date(record[0].reading.time)
   last = time.date(record[record.size - 1].reading.time)
-  old_estimates = record.count(converted => converted.old_flow.is_estimate).with_commas()
-  new_estimates = record.count(converted => converted.new_flow.is_estimate).with_commas()
+  old_estimates = record.count(converted => converted.older.flow.is_estimate).with_commas()
+  new_estimates = record.count(converted => converted.newer.flow.is_estimate).with_commas()
   """
     Readings: {record.size.with_commas()}, from {first} to {last}
     Beyond the table: {old_estimates} by the old method, {new_estimates} by the new
@@ -126,7 +126,8 @@ fn largest_differences(measure: Str, tables: [Table], found: [Difference]) -> Te
 fn difference_row(tables: [Table], stretch: Stretch, converted: Conversion) -> List<Text> {
   claim result is [_, _, _, _, _, old_flow, new_flow, change]
     and has_marks(
-      old_flow, new_flow, change, converted.old_flow.is_estimate, converted.new_flow.is_estimate,
+      old_flow, new_flow, change, converted.older.flow.is_estimate,
+      converted.newer.flow.is_estimate,
     )
 
   [
@@ -135,9 +136,9 @@ fn difference_row(tables: [Table], stretch: Stretch, converted: Conversion) -> L
     listing.time_text(converted.reading.time),
     "{converted.reading.height}",
     "{converted.shift}",
-    cells.flow(converted.old_flow),
-    cells.flow(converted.new_flow),
-    cells.flow_change(converted.old_flow, converted.new_flow),
+    cells.flow(converted.older.flow),
+    cells.flow(converted.newer.flow),
+    cells.flow_change(converted.older.flow, converted.newer.flow),
   ]
 }
 

@@ -1,5 +1,5 @@
 // The whole report is compared with a plain version, which uses none of the code that it checks.
-import ./conversion { Reading }
+import ./conversion { MethodResult, Reading }
 import ./marked { Marked }
 import ./samples { moment, table_of }
 import ./units { CubicMetresPerSecond, Flow, Metres }
@@ -32,10 +32,11 @@ fn record_of(entries: [Entry]) -> List<Conversion> {
       reading: Reading { time: now, height: Metres.units(1000 * entry.metres) },
       table_index: if entry.has_second_table { 1 } else { 0 },
       shift: Metres.units(entry.shift),
-      old_flow: flow_of(entry.older),
-      new_flow: flow_of(entry.newer),
-      is_old_above_table: entry.metres > 3,
-      is_new_above_table: 1000 * entry.metres + entry.shift > 3000,
+      older: MethodResult { flow: flow_of(entry.older), is_above_table: entry.metres > 3 },
+      newer: MethodResult {
+        flow: flow_of(entry.newer),
+        is_above_table: 1000 * entry.metres + entry.shift > 3000,
+      },
     })
   }
 
@@ -60,7 +61,7 @@ fn whole(flow: Marked<Flow>) -> Marked<Int> {
 }
 
 fn point_at(record: [Conversion], at: Int, max_gap: Duration) -> Point {
-  Conversion { reading, table_index, shift, old_flow, new_flow, .. } = record[at]
+  Conversion { reading, table_index, shift, older, newer } = record[at]
   var seconds = 0
   for neighbour in [at - 1, at + 1] {
     other = record.get(neighbour) else continue
@@ -75,8 +76,8 @@ fn point_at(record: [Conversion], at: Int, max_gap: Duration) -> Point {
     seconds,
     stretch: "{two_tables()[table_index].from} {stretches[reading.height.units / 1000]}",
     gauge: "{reading.height} {shift}",
-    older: whole(old_flow),
-    newer: whole(new_flow),
+    older: whole(older.flow),
+    newer: whole(newer.flow),
     is_read_above: reading.height > 3,
     is_corrected_above: reading.height + shift > 3,
   }

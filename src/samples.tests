@@ -1,6 +1,6 @@
 // Values that several modules' tests share.
 import time
-import ./conversion { Conversion, Reading }
+import ./conversion { Conversion, MethodResult, Reading }
 import ./marked { Marked }
 import ./rating { Row, Table }
 import ./units { CubicMetresPerSecond, Flow, Height, Metres }
@@ -53,15 +53,17 @@ pub fn Sketch.heights_to_try(self, distance: u16) -> List<Height> {
 
 pub fn moment(text: Str) -> Moment { time.parse(text) else panic("not a time") }
 
+fn within_table(value: Flow) -> MethodResult {
+  MethodResult { flow: Marked { value, is_estimate: false }, is_above_table: false }
+}
+
 // A conversion with the first table and no shift, of which neither flow is an estimate.
 pub fn converted(at: Moment, height: Height, older: Flow, newer: Flow) -> Conversion {
   Conversion {
     reading: Reading { time: at, height },
     table_index: 0,
     shift: 0,
-    old_flow: Marked { value: older, is_estimate: false },
-    new_flow: Marked { value: newer, is_estimate: false },
-    is_old_above_table: false,
-    is_new_above_table: false,
+    older: within_table(older),
+    newer: within_table(newer),
   }
 }

@@ -1,9 +1,7 @@
-// The peak, the volume and the excess of a run of flows.
+// The peak, the volume and the excess of a run of readings, by one method.
+import ./conversion { Conversion, Method }
 import ./marked { Marked }
 import ./units { Flow }
-
-// A flow, and the length of time that it stands for.
-pub data Sample { time: Moment, flow: Marked<Flow>, is_above_table: Bool, span: Duration }
 
 pub data Peak { time: Moment, flow: Marked<Flow> }
 
@@ -58,50 +56,70 @@ pub fn covered(lengths: [Duration]) -> Duration {
   total
 }
 
-pub fn volume(samples: [Sample]) -> Marked<Microlitres> {
-  claim result.is_estimate == samples.any(sample => sample.flow.is_estimate)
+pub spec fn has_estimate(record: [Conversion], method: Method) -> Bool {
+  record.any(one => one.result_of(method).flow.is_estimate)
+}
 
-  Marked {
-    value: samples.sum(sample => i128(sample.flow.value.units) * sample.span.micros()),
-    is_estimate: samples.any(sample => sample.flow.is_estimate),
-  }
+// `lengths` has the time that each reading stands for.
+pub fn volume(record: [Conversion], lengths: [Duration], method: Method) -> Marked<Microlitres> {
+  require lengths.size == record.size
+  claim result.is_estimate == has_estimate(record, method)
+
+  excess(record, lengths, method, threshold: 0)
 }
 
 // The water above the threshold. Any estimate marks it, even one that adds nothing.
-pub fn excess(samples: [Sample], threshold: Flow) -> Marked<Microlitres> {
-  claim result.is_estimate == samples.any(sample => sample.flow.is_estimate)
+pub fn excess(
+  record: [Conversion],
+  lengths: [Duration],
+  method: Method,
+  threshold: Flow,
+) -> Marked<Microlitres> {
+  require lengths.size == record.size
+  claim result.is_estimate == has_estimate(record, method)
 
-  Marked {
-    value: samples.sum(sample => {
-      i128(max(sample.flow.value.units - threshold.units, 0)) * sample.span.micros()
-    }),
-    is_estimate: samples.any(sample => sample.flow.is_estimate),
+  var water: Microlitres = 0, is_estimate = false
+  for at, converted in record {
+    flow = converted.result_of(method).flow
+    water += i128(max(flow.value.units - threshold.units, 0)) * lengths[at].micros()
+    if flow.is_estimate { is_estimate = true }
   }
+
+  Marked { value: water, is_estimate }
 }
 
-// The greatest flow, when it was first reached. It's an estimate if any reading that reached it is.
-// It's also one if any reading was above its table, whose true flow may have been the greatest.
-pub fn peak(samples: [Sample]) -> Peak {
-  require samples.size > 0
-  claim every sample in samples { sample.flow.value <= result.flow.value }
-  claim any sample in samples {
-    sample.time == result.time and sample.flow.value == result.flow.value
-  }
+// The peak is the greatest flow, at a time when it was reached, and is an estimate just when a
+// reading that reached it is, or any reading was above its table.
+pub spec fn is_peak_of(found: Peak, record: [Conversion], method: Method) -> Bool {
+  greatest = found.flow.value
+  record.all(one => one.result_of(method).flow.value <= greatest)
+    and record.any(
+      one => one.result_of(method).flow.value == greatest and one.reading.time == found.time
+    )
+    and found.flow.is_estimate
+      == (record.any(
+        one => one.result_of(method).flow.value == greatest
+          and one.result_of(method).flow.is_estimate
+      ) or record.any(one => one.result_of(method).is_above_table))
+}
 
-  claim result.flow.is_estimate
-    == (samples.any(sample => sample.flow.value == result.flow.value and sample.flow.is_estimate)
-      or samples.any(sample => sample.is_above_table))
+// The greatest flow, when it was first reached. Any reading above its table marks it, since that
+// reading's true flow may have been the greatest.
+pub fn peak(record: [Conversion], method: Method) -> Peak {
+  require record.size > 0
+  claim is_peak_of(result, record, method)
 
-  var highest = Peak { time: samples[0].time, flow: samples[0].flow }
-  for sample in samples {
-    if sample.flow.value > highest.flow.value {
-      highest = Peak { time: sample.time, flow: sample.flow }
-    } else if sample.flow.value == highest.flow.value and sample.flow.is_estimate {
+  var highest = Peak { time: record[0].reading.time, flow: record[0].result_of(method).flow }
+  for converted in record {
+    flow = converted.result_of(method).flow
+    if flow.value > highest.flow.value {
+      highest = Peak { time: converted.reading.time, flow }
+    } else if flow.value == highest.flow.value and flow.is_estimate {
       highest.flow.is_estimate = true
     }
   }
 
-  if samples.any(sample => sample.is_above_table) { highest.flow.is_estimate = true }
+  if record.any(one => one.result_of(method).is_above_table) { highest.flow.is_estimate = true }
   highest
 }
 
