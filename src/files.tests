@@ -1,7 +1,7 @@
 import ./samples { date, table_of }
 
 fn refusal<T>(parse: fn() -> T fails BadFile) -> Text {
-  _ = parse() catch bad { return "{bad.message}" }
+  _ = parse() catch bad { return "{bad}" }
   "accepted"
 }
 

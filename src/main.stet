@@ -5,6 +5,7 @@ import system
 import time
 import ./conversion { Conversion }
 import ./corrections { Schedule }
+import ./csv_file { BadFile }
 import ./files
 import ./flooding { Rules }
 import ./listing
@@ -75,11 +76,11 @@ Floods is cli.Cli { threshold as "--threshold FLOW" }
 type Failure = bad_data(Text) | read_failed(Text) | write_failed(Text)
 
 // Reads and parses a file, or standard input if there's none.
-fn load<T: Owned>(file: cli.File?, parse: fn(Str) -> T fails files.BadFile) -> T {
+fn load<T: Owned>(file: cli.File?, parse: fn(Str) -> T fails BadFile) -> T {
   name = if file is some(named) { "{named}" } else { "standard input" }
   bytes = io.reader_or_stdin(file?.path()).read_all() catch e { fail Failure.read_failed("{e}") }
   text = bytes.utf8() else fail Failure.bad_data("{name}: the text isn't UTF-8")
-  parse(text) catch bad { fail Failure.bad_data("{name}: {bad.message}") }
+  parse(text) catch bad { fail Failure.bad_data("{name}: {bad}") }
 }
 
 fn recalculate(inputs: Inputs) -> (List<Table>, List<Conversion>) {
