@@ -121,3 +121,20 @@ pub fn each_record<T: csv.Csv + Owned>(text: Str, handle: fn(T) fails BadRecord)
     }
   }
 }
+
+data LoneCell<T> { value: T }
+
+LoneCell<T: csv.Csv> is csv.Csv
+
+// Reads a value just as it would be read from a file's cell. csv only reads whole rows, so this
+// makes a row of one cell, in quotes so that no comma, quote or line ending in the text can end it.
+pub fn parse_cell<T: csv.Csv + Owned>(text: Str) -> T? {
+  row = "\"{text.replace("\"", "\"\"")}\""
+  var reader = csv.reader(row, ',')
+  {
+    _ = reader.next()
+    reader.decode<LoneCell<T>>().value
+  } catch _ {
+    none
+  }
+}

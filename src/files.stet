@@ -9,7 +9,6 @@ import ./units { Flow, Height, Shift }
 
 data ReadingLine { time: Moment, height: Height }
 data RatingLine { from: time.Date, height: Height, flow: Flow }
-data FlowLine { flow: Flow }
 
 data CorrectionLine {
   begins: time.Date,
@@ -22,14 +21,9 @@ data CorrectionLine {
 ReadingLine is csv.Csv
 RatingLine is csv.Csv
 CorrectionLine is csv.Csv
-FlowLine is csv.Csv
 
 // Reads a flow as a table's cell. `Decimal.read` would also accept forms such as 5e1.
-pub fn parse_flow(text: Str) -> Flow? {
-  if text.has('"') { return none }
-  lines = csv.decode<FlowLine>("flow\n\"{text}\"", ',') catch _ { return none }
-  lines.first()?.flow
-}
+pub fn parse_flow(text: Str) -> Flow? { csv_file.parse_cell<Flow>(text) }
 
 // The lines that share a date are one table.
 pub fn parse_tables(text: Str) -> List<Table> {

@@ -378,5 +378,5 @@ test "a lone flow is read just as a table's is" {
     expect parse_flow(text) == tables.first().map(table => table.rows[1].flow)
   }
 
-  expect parse_flow(each("5,0", "5\n6", "5\"\n\"6")) is none
+  expect parse_flow(each("5,0", "5\n6", "5\"\n\"6", "\"5\"", "5\",\"")) is none
 }
