@@ -1,13 +1,14 @@
 import ./samples { date, table_of }
 
-fn refusal<T>(parse: fn() -> T fails BadFile) -> Text {
+// The message with which a file is refused, or else "accepted".
+fn verdict<T>(parse: fn() -> T fails BadFile) -> Text {
   _ = parse() catch bad { return "{bad}" }
   "accepted"
 }
 
-fn readings_refusal(lines: Str) -> Text { refusal(() => parse_readings("time,height\n{lines}")) }
+fn readings_verdict(lines: Str) -> Text { verdict(() => parse_readings("time,height\n{lines}")) }
 
-fn schedule_of(text: Str) -> Schedule {
+fn parse_with_one_table(text: Str) -> Schedule {
   table = table_of([(1, 5), (2, 9)]) catch _ { panic("the table has no flaw") }
   parse_corrections(text, [table])
 }
@@ -25,12 +26,12 @@ test "lines that share a date are one table, wherever they are" {
 }
 
 test "a flawed table is named by its date" {
-  expect refusal(() => parse_tables("from,height,flow\n2000-01-01,1,5\n2000-01-01,2,4"))
+  expect verdict(() => parse_tables("from,height,flow\n2000-01-01,1,5\n2000-01-01,2,4"))
     == "the table from 2000-01-01 lists less flow at 2.000 m than at the height before"
 }
 
 test "a flow can't be negative" {
-  expect refusal(() => parse_tables("from,height,flow\n2000-01-01,1,-5"))
+  expect verdict(() => parse_tables("from,height,flow\n2000-01-01,1,-5"))
     == "line 2: flow: must be 0 to 100000000"
 }
 
@@ -53,7 +54,7 @@ test "every reading that is written is read back" (steps: List<(u32, Height)>) {
 
 test "readings are in order of time, with no two at once" {
   second = each("2000-01-02T00:00:00Z", "2000-01-01T00:00:00Z")
-  expect readings_refusal("2000-01-02T00:00:00Z,1\n{second},1")
+  expect readings_verdict("2000-01-02T00:00:00Z,1\n{second},1")
     == "line 3: the time isn't later than the reading before"
 }
 
@@ -63,76 +64,76 @@ test "an offset can't carry a time off the calendar" {
     "0000-01-01T00:00:59.999999+00:01",
     "9999-12-31T23:00:00-01:00",
   )
-  expect readings_refusal("{outside},1") == "line 2: the time is outside the years 0 to 9999 in UTC"
-  expect readings_refusal("0000-01-01T00:00:00Z,1\n9999-12-31T23:59:59.999999Z,1") == "accepted"
+  expect readings_verdict("{outside},1") == "line 2: the time is outside the years 0 to 9999 in UTC"
+  expect readings_verdict("0000-01-01T00:00:00Z,1\n9999-12-31T23:59:59.999999Z,1") == "accepted"
 }
 
 test "a fault in the CSV itself is given with its line" {
-  expect refusal(() => parse_readings("time,height,Height\n"))
+  expect verdict(() => parse_readings("time,height,Height\n"))
     == "line 1: two columns have the same name"
 }
 
 test "a height that is blank, too fine or out of range is refused" {
   height = each("", "1.0001", "10000.001", "NaN")
-  expect readings_refusal("2000-01-01T00:00:00Z,{height}").starts_with("line 2: height: ")
+  expect readings_verdict("2000-01-01T00:00:00Z,{height}").starts_with("line 2: height: ")
 }
 
 test "a file needs its header" {
   text = each("", "2000-01-01T00:00:00Z,1\n")
-  expect refusal(() => parse_readings(text)) == "there's no column named time"
+  expect verdict(() => parse_readings(text)) == "there's no column named time"
 }
 
 test "a correction's dates are the starts of those days" {
-  schedule = schedule_of("begins,complete,shift\n2000-01-01,2000-01-11,-0.05\n")
+  schedule = parse_with_one_table("begins,complete,shift\n2000-01-01,2000-01-11,-0.05\n")
   begins = date("2000-01-01").start_of_day()
   expect schedule.corrections == [Correction { begins, complete: begins + 240h, shift: -0.05 }]
 }
 
 test "corrections that run backward or overlap are refused" {
   first = "begins,complete,shift\n2000-01-01,2000-02-01,0.1\n"
-  expect refusal(() => schedule_of("{first}2000-03-02,2000-03-01,0"))
+  expect verdict(() => parse_with_one_table("{first}2000-03-02,2000-03-01,0"))
     == "line 3: the correction is complete before it begins"
-  expect refusal(() => schedule_of("{first}2000-01-31,2000-03-01,0"))
+  expect verdict(() => parse_with_one_table("{first}2000-01-31,2000-03-01,0"))
     == "line 3: the correction begins before the last is complete"
 }
 
 test "two corrections can't both take effect at once on one day" {
   first = "begins,complete,shift\n2000-06-01,2000-06-01,0.1\n"
-  expect refusal(() => schedule_of("{first}2000-06-01,2000-06-01,0.3"))
+  expect verdict(() => parse_with_one_table("{first}2000-06-01,2000-06-01,0.3"))
     == "line 3: the correction and the last both take effect at once, on the same day"
-  expect refusal(() => schedule_of("{first}2000-06-01,2000-06-02,0.3")) == "accepted"
+  expect verdict(() => parse_with_one_table("{first}2000-06-01,2000-06-02,0.3")) == "accepted"
 }
 
 fn with_fade(cells: Str) -> Schedule {
-  schedule_of("begins,complete,shift,fade_from,fade_to\n2000-01-01,2000-01-01,{cells}")
+  parse_with_one_table("begins,complete,shift,fade_from,fade_to\n2000-01-01,2000-01-01,{cells}")
 }
 
 test "a fade's columns may be filled, empty or missing" {
   expect with_fade("0.1, -0.5, 2").corrections[0].fade == Fade { from: -0.5, to: 2 }
 
-  plain = schedule_of("begins,complete,shift\n2000-01-01,2000-01-01,0.1")
+  plain = parse_with_one_table("begins,complete,shift\n2000-01-01,2000-01-01,0.1")
   expect with_fade(each("0.1,,", "0.1, , ", "0.1,\"\",\"\"")) == plain
-  expect schedule_of("begins,complete,shift,fade_to\n2000-01-01,2000-01-01,0.1,") == plain
+  expect parse_with_one_table("begins,complete,shift,fade_to\n2000-01-01,2000-01-01,0.1,") == plain
 }
 
 test "a fade needs both of its heights, in order" {
-  expect refusal(() => with_fade(each("0.1,1,", "0.1,,2")))
+  expect verdict(() => with_fade(each("0.1,1,", "0.1,,2")))
     == "line 2: only one of fade_from and fade_to is given"
-  expect refusal(() => with_fade(each("0,2,2", "-0.1,2,1.999")))
+  expect verdict(() => with_fade(each("0,2,2", "-0.1,2,1.999")))
     == "line 2: fade_to isn't above fade_from"
 }
 
 test "a fade's heights are written and limited as others are" {
   height = each("1.0001", "10000.001", "-10000.001", "NaN", "5e1", "none")
-  expect refusal(() => with_fade("0,{height},9")).starts_with("line 2: fade_from: ")
-  expect refusal(() => with_fade("0,0,{height}")).starts_with("line 2: fade_to: ")
-  expect refusal(() => with_fade("10000,-10000,10000")) == "accepted"
+  expect verdict(() => with_fade("0,{height},9")).starts_with("line 2: fade_from: ")
+  expect verdict(() => with_fade("0,0,{height}")).starts_with("line 2: fade_to: ")
+  expect verdict(() => with_fade("10000,-10000,10000")) == "accepted"
 }
 
 test "a fade is refused if higher water would get less flow" {
-  expect refusal(() => with_fade("0.201,2,2.2"))
+  expect verdict(() => with_fade("0.201,2,2.2"))
     == "line 2: the shift is over fade_to - fade_from, so higher water would get less flow"
-  expect refusal(() => with_fade(each("0.2,2,2.2", "-10000,2,2.001"))) == "accepted"
+  expect verdict(() => with_fade(each("0.2,2,2.2", "-10000,2,2.001"))) == "accepted"
 }
 
 test "two ditto marks don't hide the lines between them" {
@@ -143,12 +144,12 @@ test "two ditto marks don't hide the lines between them" {
     2000-06-03T00:00:00Z,9,"
     2000-06-04T00:00:00Z,1,
     """
-  expect refusal(() => parse_readings(text))
+  expect verdict(() => parse_readings(text))
     == "line 3: a quote isn't closed on its line, and takes in another line of data"
 }
 
 test "a stray quote in the header doesn't hide the data" {
-  expect refusal(() => parse_readings("height,time,,\"\n1,2000-01-01T00:00:00Z,\",,\n"))
+  expect verdict(() => parse_readings("height,time,,\"\n1,2000-01-01T00:00:00Z,\",,\n"))
     == "line 1: a quote isn't closed on its line, and takes in another line of data"
 }
 
@@ -159,24 +160,27 @@ test "the line that's given is the ditto mark's own, after a note of two lines i
     and gravel","
     2000-06-02T00:00:00Z,9,,"
     """
-  expect refusal(() => parse_readings(text))
+  expect verdict(() => parse_readings(text))
     == "line 3: a quote isn't closed on its line, and takes in another line of data"
 }
 
+const line_endings: [Str] = ["\n", "\r\n", "\r"]
+
+// A position in `line_endings`.
 type Break = Int where 0 <= it <= 2
 
 // Lines are numbered by their line feeds, as in every other message.
 test "whatever notes come before a ditto mark, the line that's given is its own" (
   breaks: [List<Break>; 4],
 ) {
-  notes = breaks.map(drawn => "\"silt{drawn.map(at => ["\n", "\r\n", "\r"][at]).join("sand")}\"")
+  notes = breaks.map(drawn => "\"silt{drawn.map(at => line_endings[at]).join("sand")}\"")
   header = "time,height,note,more,by\n"
   before = each(
     "time,height,{notes[0]},more,",
     "{header}2000-06-01T00:00:00Z,1,{notes[0]},{notes[1]},\n2000-06-02T00:00:00Z,1,{notes[2]},{notes[3]},",
   )
-  text = "{before}\"{each("\n", "\r\n", "\r")}2000-06-03T00:00:00Z,9,,,\"\n"
-  expect refusal(() => parse_readings(text)).starts_with("line {before.count("\n") + 1}: a quote ")
+  text = "{before}\"{each(line_endings)}2000-06-03T00:00:00Z,9,,,\"\n"
+  expect verdict(() => parse_readings(text)).starts_with("line {before.count("\n") + 1}: a quote ")
 }
 
 type NoteColumn = Int where 0 <= it <= 2
@@ -203,7 +207,7 @@ fn with_notes(plain: Str, column: NoteColumn, notes: [Text], ending: Str = "\n")
   text
 }
 
-const three_rows = "from,height,flow\n2000-01-01,1,5\n2000-01-01,2,6\n2000-01-01,3,7"
+const three_ratings = "from,height,flow\n2000-01-01,1,5\n2000-01-01,2,6\n2000-01-01,3,7"
 
 const three_corrections = """
   begins,complete,shift
@@ -219,9 +223,20 @@ const three_readings = """
   3, 2000-01-03T00:00Z
   """
 
-fn is_same_or_refused<T: Equal>(plain: Str, noted: Str, parse: fn(Str) -> T fails BadFile) -> Bool {
-  found = parse(noted) catch _ { return true }
-  found == parse(plain)
+table FileKind | plain: Str {
+  ratings      | three_ratings
+  corrections  | three_corrections
+  readings     | three_readings
+}
+
+type Contents = tables(List<Table>) | schedule(Schedule) | readings(List<Reading>)
+
+fn FileKind.parse(self, text: Str) -> Contents {
+  match self {
+    :ratings => :tables(parse_tables(text))
+    :corrections => :schedule(parse_with_one_table(text))
+    :readings => :readings(parse_readings(text))
+  }
 }
 
 test "whatever is typed in the notes, a file is read whole or refused" (
@@ -236,29 +251,18 @@ test "whatever is typed in the notes, a file is read whole or refused" (
     notes[closes].add("\"")
   }
 
-  ending = each("\n", "\r\n", "\r")
-  expect is_same_or_refused(three_rows, with_notes(three_rows, column, notes, ending), parse_tables)
-  expect is_same_or_refused(
-    three_corrections,
-    with_notes(three_corrections, column, notes, ending),
-    schedule_of,
-  )
-  expect is_same_or_refused(
-    three_readings,
-    with_notes(three_readings, column, notes, ending),
-    parse_readings,
-  )
+  ending = each(line_endings)
+  for file in FileKind.all {
+    found = file.parse(with_notes(file.plain, column, notes, ending)) catch _ { continue }
+    expect found == file.parse(file.plain)
+  }
 }
 
 // What each of the three files says of one note, which is quoted as CSV asks.
-fn outcomes_with(note: Str, row: Size, column: NoteColumn) -> [Text; 3] {
+fn verdicts_on(note: Str, row: Size, column: NoteColumn) -> List<Text> {
   var notes: List<Text> = ["", "", "", ""]
   notes[row] = "\"{note.replace("\"", "\"\"")}\""
-  [
-    refusal(() => parse_tables(with_notes(three_rows, column, notes))),
-    refusal(() => schedule_of(with_notes(three_corrections, column, notes))),
-    refusal(() => parse_readings(with_notes(three_readings, column, notes))),
-  ]
+  FileKind.all.map(file => verdict(() => file.parse(with_notes(file.plain, column, notes))))
 }
 
 test "a note is accepted or refused alike, however its lines end" (
@@ -266,10 +270,10 @@ test "a note is accepted or refused alike, however its lines end" (
   typed: [List<Scrap>; 3],
 ) {
   lines = typed.map(scraps => scraps.map(scrap => scrap.letters).join(""))
-  (first, second) = (each("\n", "\r\n", "\r"), each("\n", "\r\n", "\r"))
+  (first, second) = (each(line_endings), each(line_endings))
   row = each(0, 2)
-  expect outcomes_with("{lines[0]}{first}{lines[1]}{second}{lines[2]}", row, column)
-    == outcomes_with(lines.join("\n"), row, column)
+  expect verdicts_on("{lines[0]}{first}{lines[1]}{second}{lines[2]}", row, column)
+    == verdicts_on(lines.join("\n"), row, column)
 }
 
 test "a note in quotes may have commas, quotes, dates and several lines" {
@@ -310,7 +314,7 @@ test "a heading that has fade in it is used or refused in the corrections, and i
   heading = "{lead.letters}{word}{tail.letters}"
   notes: List<Text> = [heading, cell, cell, cell]
 
-  outcome = refusal(() => schedule_of(with_notes(three_corrections, column, notes)))
+  outcome = verdict(() => parse_with_one_table(with_notes(three_corrections, column, notes)))
   if not (lead.is_blank and tail.ends_a_column) {
     expect outcome.starts_with("the heading \"{heading}\" ")
   } else if cell == "" {
@@ -319,12 +323,13 @@ test "a heading that has fade in it is used or refused in the corrections, and i
     expect outcome == "line 2: only one of fade_from and fade_to is given"
   }
 
-  expect parse_tables(with_notes(three_rows, column, notes)) == parse_tables(three_rows)
-  expect parse_readings(with_notes(three_readings, column, notes)) == parse_readings(three_readings)
+  for file in FileKind.all.filter(kind => kind != :corrections) {
+    expect file.parse(with_notes(file.plain, column, notes)) == file.parse(file.plain)
+  }
 }
 
 test "the first misspelled fade heading is the one quoted, even with no lines below it" {
-  expect refusal(() => schedule_of("fade_to,begins,Faded,complete,faded,shift,fade from"))
+  expect verdict(() => parse_with_one_table("fade_to,begins,Faded,complete,faded,shift,fade from"))
     == "the heading \"Faded\" has to be fade_from or fade_to, or not contain \"fade\""
 }
 
@@ -355,15 +360,15 @@ test "in every column of dates, a date is read as its own day, unless it has an 
     }
   } else {
     reason = "a date can't have an offset, since days begin at midnight UTC"
-    expect refusal(() => parse_tables(rows)) == "line 3: from: {reason}"
-    expect refusal(() => parse_corrections(begins, tables)) == "line 2: begins: {reason}"
-    expect refusal(() => parse_corrections(complete, tables)) == "line 2: complete: {reason}"
+    expect verdict(() => parse_tables(rows)) == "line 3: from: {reason}"
+    expect verdict(() => parse_corrections(begins, tables)) == "line 2: begins: {reason}"
+    expect verdict(() => parse_corrections(complete, tables)) == "line 2: complete: {reason}"
   }
 }
 
 test "a cell that's no date isn't said to have an offset" {
   cell = each("", "Z", "-08:00", "2000-1-1", "01-Jan-2000", "2000-01-01T06:00:00", "2000-01-0é")
-  expect refusal(() => parse_tables("from,height,flow\n{cell},1,5"))
+  expect verdict(() => parse_tables("from,height,flow\n{cell},1,5"))
     .contains("line 2: from: must be")
 }
 
