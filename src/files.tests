@@ -1,7 +1,7 @@
 import ./samples { date, table_of }
 
 // The message with which a file is refused, or else "accepted".
-fn verdict<T>(parse: fn() -> T fails BadFile) -> Text {
+pub fn verdict<T>(parse: fn() -> T fails BadFile) -> Text {
   _ = parse() catch bad { return "{bad}" }
   "accepted"
 }
@@ -12,6 +12,56 @@ fn parse_with_one_table(text: Str) -> Schedule {
   table = table_of([(1, 5), (2, 9)]) catch _ { panic("the table has no flaw") }
   parse_corrections(text, [table])
 }
+
+const three_ratings = "from,height,flow\n2000-01-01,1,5\n2000-01-01,2,6\n2000-01-01,3,7"
+
+const three_corrections = """
+  begins,complete,shift
+  2000-01-01,2000-01-02,1
+  2000-02-01,2000-02-02,2
+  2000-03-01,2000-03-02,3
+  """
+
+pub const three_readings = """
+  height, time
+  1, 2000-01-01T00:00:00Z
+  2, +002000-01-02T00:00:00Z
+  3, 2000-01-03T00:00Z
+  """
+
+pub table FileKind | plain: Str {
+  ratings          | three_ratings
+  corrections      | three_corrections
+  readings         | three_readings
+}
+
+pub type Contents = tables(List<Table>) | schedule(Schedule) | readings(List<Reading>)
+
+pub fn FileKind.parse(self, text: Str) -> Contents {
+  match self {
+    :ratings => :tables(parse_tables(text))
+    :corrections => :schedule(parse_with_one_table(text))
+    :readings => :readings(parse_readings(text))
+  }
+}
+
+pub type NoteColumn = Int where 0 <= it <= 2
+
+// Adds a column to a file, with the first note as its heading.
+// `ending` is for the lines that end inside quotes.
+pub fn with_notes(plain: Str, column: NoteColumn, notes: [Text], ending: Str = "\n") -> Text {
+  var text = ""
+  for at, line in plain.lines() {
+    var cells = line.split(',').map(cell => "{cell}")
+    cells.insert(column, notes[at])
+    text.add(cells.join(","))
+    text.add(if text.count("\"") % 2 == 1 { ending } else { "\n" })
+  }
+
+  text
+}
+
+// Ratings
 
 test "lines that share a date are one table, wherever they are" {
   text = """
@@ -34,6 +84,22 @@ test "a flow can't be negative" {
   expect verdict(() => parse_tables("from,height,flow\n2000-01-01,1,-5"))
     == "line 2: flow: must be 0 to 100000000"
 }
+
+test "a lone flow is read just as a table's is" {
+  for text in [
+    "50", "+.5", "5.", " 50", "5e1", "5E-01", "1.0001", "1.0000", "-1", "100000001", "",
+  ] {
+    tables = parse_tables("from,height,flow\n2000-01-01,1,0.001\n2000-01-01,2,{text}") catch _ {
+      []
+    }
+
+    expect parse_flow(text) == tables.first().map(table => table.rows[1].flow)
+  }
+
+  expect parse_flow(each("5,0", "5\n6", "5\"\n\"6", "\"5\"", "5\",\"")) is none
+}
+
+// Readings
 
 test "a reading's time may have any offset" {
   readings = parse_readings("time,height\n2000-01-01T02:00:00+02:00,-0.25\n")
@@ -68,20 +134,12 @@ test "an offset can't carry a time off the calendar" {
   expect readings_verdict("0000-01-01T00:00:00Z,1\n9999-12-31T23:59:59.999999Z,1") == "accepted"
 }
 
-test "a fault in the CSV itself is given with its line" {
-  expect verdict(() => parse_readings("time,height,Height\n"))
-    == "line 1: two columns have the same name"
-}
-
 test "a height that is blank, too fine or out of range is refused" {
   height = each("", "1.0001", "10000.001", "NaN")
   expect readings_verdict("2000-01-01T00:00:00Z,{height}").starts_with("line 2: height: ")
 }
 
-test "a file needs its header" {
-  text = each("", "2000-01-01T00:00:00Z,1\n")
-  expect verdict(() => parse_readings(text)) == "there's no column named time"
-}
+// Corrections
 
 test "a correction's dates are the starts of those days" {
   schedule = parse_with_one_table("begins,complete,shift\n2000-01-01,2000-01-11,-0.05\n")
@@ -136,157 +194,6 @@ test "a fade is refused if higher water would get less flow" {
   expect verdict(() => with_fade(each("0.2,2,2.2", "-10000,2,2.001"))) == "accepted"
 }
 
-test "two ditto marks don't hide the lines between them" {
-  text = """
-    time,height,note
-    2000-06-01T00:00:00Z,1,read by hand
-    2000-06-02T00:00:00Z,2,"
-    2000-06-03T00:00:00Z,9,"
-    2000-06-04T00:00:00Z,1,
-    """
-  expect verdict(() => parse_readings(text))
-    == "line 3: a quote isn't closed on its line, and takes in another line of data"
-}
-
-test "a stray quote in the header doesn't hide the data" {
-  expect verdict(() => parse_readings("height,time,,\"\n1,2000-01-01T00:00:00Z,\",,\n"))
-    == "line 1: a quote isn't closed on its line, and takes in another line of data"
-}
-
-test "the line that's given is the ditto mark's own, after a note of two lines in its row" {
-  text = """
-    time,height,note,by
-    2000-06-01T00:00:00Z,1,"silt
-    and gravel","
-    2000-06-02T00:00:00Z,9,,"
-    """
-  expect verdict(() => parse_readings(text))
-    == "line 3: a quote isn't closed on its line, and takes in another line of data"
-}
-
-const line_endings: [Str] = ["\n", "\r\n", "\r"]
-
-// A position in `line_endings`.
-type Break = Int where 0 <= it <= 2
-
-// Lines are numbered by their line feeds, as in every other message.
-test "whatever notes come before a ditto mark, the line that's given is its own" (
-  breaks: [List<Break>; 4],
-) {
-  notes = breaks.map(drawn => "\"silt{drawn.map(at => line_endings[at]).join("sand")}\"")
-  header = "time,height,note,more,by\n"
-  before = each(
-    "time,height,{notes[0]},more,",
-    "{header}2000-06-01T00:00:00Z,1,{notes[0]},{notes[1]},\n2000-06-02T00:00:00Z,1,{notes[2]},{notes[3]},",
-  )
-  text = "{before}\"{each(line_endings)}2000-06-03T00:00:00Z,9,,,\"\n"
-  expect verdict(() => parse_readings(text)).starts_with("line {before.count("\n") + 1}: a quote ")
-}
-
-type NoteColumn = Int where 0 <= it <= 2
-
-table Scrap | letters: Str {
-  quote     | "\""
-  comma     | ","
-  space     | " "
-  word      | "silt"
-  day       | "2000-01-01"
-}
-
-// Adds a column to a file, with the first note as its heading.
-// `ending` is for the lines that end inside quotes.
-fn with_notes(plain: Str, column: NoteColumn, notes: [Text], ending: Str = "\n") -> Text {
-  var text = ""
-  for at, line in plain.lines() {
-    var cells = line.split(',').map(cell => "{cell}")
-    cells.insert(column, notes[at])
-    text.add(cells.join(","))
-    text.add(if text.count("\"") % 2 == 1 { ending } else { "\n" })
-  }
-
-  text
-}
-
-const three_ratings = "from,height,flow\n2000-01-01,1,5\n2000-01-01,2,6\n2000-01-01,3,7"
-
-const three_corrections = """
-  begins,complete,shift
-  2000-01-01,2000-01-02,1
-  2000-02-01,2000-02-02,2
-  2000-03-01,2000-03-02,3
-  """
-
-const three_readings = """
-  height, time
-  1, 2000-01-01T00:00:00Z
-  2, +002000-01-02T00:00:00Z
-  3, 2000-01-03T00:00Z
-  """
-
-table FileKind | plain: Str {
-  ratings      | three_ratings
-  corrections  | three_corrections
-  readings     | three_readings
-}
-
-type Contents = tables(List<Table>) | schedule(Schedule) | readings(List<Reading>)
-
-fn FileKind.parse(self, text: Str) -> Contents {
-  match self {
-    :ratings => :tables(parse_tables(text))
-    :corrections => :schedule(parse_with_one_table(text))
-    :readings => :readings(parse_readings(text))
-  }
-}
-
-test "whatever is typed in the notes, a file is read whole or refused" (
-  column: NoteColumn,
-  typed: [List<Scrap>; 4],
-) {
-  var notes = typed.map(scraps => scraps.map(scrap => scrap.letters).join(""))
-
-  // Quotes that pair up across lines would seldom be drawn.
-  if each(none, (0, 1), (0, 3), (1, 2), (1, 3), (2, 3)) is some((opens, closes)) {
-    notes[opens].insert(0, "\"")
-    notes[closes].add("\"")
-  }
-
-  ending = each(line_endings)
-  for file in FileKind.all {
-    found = file.parse(with_notes(file.plain, column, notes, ending)) catch _ { continue }
-    expect found == file.parse(file.plain)
-  }
-}
-
-// What each of the three files says of one note, which is quoted as CSV asks.
-fn verdicts_on(note: Str, row: Size, column: NoteColumn) -> List<Text> {
-  var notes: List<Text> = ["", "", "", ""]
-  notes[row] = "\"{note.replace("\"", "\"\"")}\""
-  FileKind.all.map(file => verdict(() => file.parse(with_notes(file.plain, column, notes))))
-}
-
-test "a note is accepted or refused alike, however its lines end" (
-  column: NoteColumn,
-  typed: [List<Scrap>; 3],
-) {
-  lines = typed.map(scraps => scraps.map(scrap => scrap.letters).join(""))
-  (first, second) = (each(line_endings), each(line_endings))
-  row = each(0, 2)
-  expect verdicts_on("{lines[0]}{first}{lines[1]}{second}{lines[2]}", row, column)
-    == verdicts_on(lines.join("\n"), row, column)
-}
-
-test "a note in quotes may have commas, quotes, dates and several lines" {
-  note = each(
-    "silt, 2000-01-01, gravel",
-    "a 6\"\" pipe",
-    "silt, sand,\nand gravel, on 2000-01-01",
-    "surveyed\n2000-01-01",
-  )
-  text = with_notes(three_readings, each(0, 1, 2), List.filled(4, "\"{note}\""))
-  expect parse_readings(text) == parse_readings(three_readings)
-}
-
 table Lead | letters: Str | is_blank: Bool {
   nothing  | ""           | true
   space    | " "          | true
@@ -331,57 +238,4 @@ test "a heading that has fade in it is used or refused in the corrections, and i
 test "the first misspelled fade heading is the one quoted, even with no lines below it" {
   expect verdict(() => parse_with_one_table("fade_to,begins,Faded,complete,faded,shift,fade from"))
     == "the heading \"Faded\" has to be fade_from or fade_to, or not contain \"fade\""
-}
-
-data Offset { is_west: Bool, hours: Int where 0 <= it <= 14, minutes: Int where 0 <= it <= 59 }
-
-fn Offset.text(self) -> Text {
-  "{if @is_west { "-" } else { "+" }}{@hours.zero_pad(2)}:{@minutes.zero_pad(2)}"
-}
-
-test "in every column of dates, a date is read as its own day, unless it has an offset" (
-  day: time.Date,
-  drawn: Offset,
-) {
-  clock = each("", "T00:00:00", " 00:00:00.000")
-  offset = each("", "Z", "{drawn.text()}")
-  cell = each("{day}{clock}{offset}", " {day}{clock}{offset}\t", "\"{day}{clock}{offset}\"")
-
-  rows = "height, From ,flow\n1,{day},5\n2,{cell},9"
-  tables = [table_of([(1, 5), (2, 9)], "{day}")]
-  begins = "Complete,shift,Begins\n{day},1,{cell}"
-  complete = "Complete,shift,Begins\n{cell},1,{day}"
-
-  if offset == "" {
-    expect parse_tables(rows) == tables
-    for text in [begins, complete] {
-      expect parse_corrections(text, tables).corrections
-        == [Correction { begins: day.start_of_day(), complete: day.start_of_day(), shift: 1 }]
-    }
-  } else {
-    reason = "a date can't have an offset, since days begin at midnight UTC"
-    expect verdict(() => parse_tables(rows)) == "line 3: from: {reason}"
-    expect verdict(() => parse_corrections(begins, tables)) == "line 2: begins: {reason}"
-    expect verdict(() => parse_corrections(complete, tables)) == "line 2: complete: {reason}"
-  }
-}
-
-test "a cell that's no date isn't said to have an offset" {
-  cell = each("", "Z", "-08:00", "2000-1-1", "01-Jan-2000", "2000-01-01T06:00:00", "2000-01-0é")
-  expect verdict(() => parse_tables("from,height,flow\n{cell},1,5"))
-    .contains("line 2: from: must be")
-}
-
-test "a lone flow is read just as a table's is" {
-  for text in [
-    "50", "+.5", "5.", " 50", "5e1", "5E-01", "1.0001", "1.0000", "-1", "100000001", "",
-  ] {
-    tables = parse_tables("from,height,flow\n2000-01-01,1,0.001\n2000-01-01,2,{text}") catch _ {
-      []
-    }
-
-    expect parse_flow(text) == tables.first().map(table => table.rows[1].flow)
-  }
-
-  expect parse_flow(each("5,0", "5\n6", "5\"\n\"6", "\"5\"", "5\",\"")) is none
 }
