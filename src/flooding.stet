@@ -9,6 +9,9 @@ pub data Rules { threshold: Flow, apart: Duration, max_gap: Duration }
 pub data Figures { peak: Peak, excess: Marked<Microlitres> }
 pub data Flood { start: Moment, end: Moment, is_partial: Bool, older: Figures, newer: Figures }
 
+pub fn Flood.old_peak(self) -> Flow { @older.peak.flow.value }
+pub fn Flood.new_peak(self) -> Flow { @newer.peak.flow.value }
+
 // The floods in order of time, and the time that the whole record covers.
 pub data History { floods: List<Flood>, covered: Duration }
 

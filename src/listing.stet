@@ -3,8 +3,8 @@ import time
 import ./conversion { Conversion }
 import ./flooding { Figures }
 import ./marked { Marked }
+import ./ranking { RankedFlood, Standing }
 import ./rating { Table }
-import ./recurrence { RankedFlood, Standing }
 import ./totals { Microlitres }
 import ./units { Flow }
 

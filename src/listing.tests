@@ -1,7 +1,7 @@
 // The list of floods is compared with a plain version, which uses none of the code that it checks.
 import ./conversion { MethodResult }
 import ./flooding { Rules }
-import ./recurrence
+import ./ranking
 import ./samples { converted }
 import ./units { CubicMetresPerSecond }
 
@@ -127,7 +127,6 @@ test "every flood's line is the plain version's" (
     max_gap: 1s * limits.gap_seconds,
   }
 
-  listed =
-    recurrence.rank_floods(flooding.history(points.map(conversion_of), rules), rules.threshold)
+  listed = ranking.rank_floods(flooding.history(points.map(conversion_of), rules), rules.threshold)
   expect listed.map(flood_line) == plain_lines(points, limits)
 }

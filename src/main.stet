@@ -10,8 +10,8 @@ import ./files
 import ./flooding { Rules }
 import ./listing
 import ./made_up { River }
+import ./ranking
 import ./rating { Table }
-import ./recurrence
 import ./report { Top }
 import ./units { Flow }
 
@@ -121,7 +121,7 @@ fn print_floods(options: Floods) {
     max_gap: options.max_gap,
   }
 
-  listed = recurrence.rank_floods(flooding.history(conversions, rules), rules.threshold)
+  listed = ranking.rank_floods(flooding.history(conversions, rules), rules.threshold)
   io.with_stdout(add => {
     add(listing.flood_header)
     for ranked in listed { add(listing.flood_line(ranked)) }

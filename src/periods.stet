@@ -3,11 +3,15 @@ import time
 import ./conversion { Conversion, Method }
 import ./marked { Marked }
 import ./totals { Microlitres, Peak, has_estimate, is_peak_of }
+import ./units { Flow }
 
 pub data Summary { peak: Peak, volume: Marked<Microlitres> }
 pub data Period { covered: Duration, older: Summary, newer: Summary }
 pub data Year { number: Int, period: Period }
 pub data Periods { years: List<Year>, whole: Period }
+
+pub fn Year.old_peak(self) -> Flow { @period.older.peak.flow.value }
+pub fn Year.new_peak(self) -> Flow { @period.newer.peak.flow.value }
 
 const first_month = 10
 

@@ -2,7 +2,7 @@ import ./conversion { Reading }
 import ./corrections { Correction, Schedule }
 import ./rating { Table }
 import ./samples { converted, moment, table_of }
-import ./units { Flow, Metres }
+import ./units { Metres }
 
 test "a water year begins with October" {
   expect water_year(moment("2000-09-30T23:59:59Z")) == 2000

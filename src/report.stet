@@ -6,7 +6,7 @@ import ./conversion { Conversion }
 import ./differences { Difference, Stretch }
 import ./listing
 import ./periods { Period, Year }
-import ./ranking { Ranked }
+import ./ranking { RankedYear }
 import ./rating { Table }
 
 // How many of the largest differences to list.
@@ -57,7 +57,7 @@ spec fn has_marks(old_cell: Str, new_cell: Str, change: Str, older: Bool, newer:
     and has_mark(change) == (older or newer)
 }
 
-spec fn shows_peaks(row: [Text], ranked: Ranked) -> Bool {
+spec fn shows_peaks(row: [Text], ranked: RankedYear) -> Bool {
   (older, newer) = (ranked.year.period.older.peak, ranked.year.period.newer.peak)
   row is [rank, was, _, year, old_date, old_peak, new_date, new_peak, change]
     and rank == "{ranked.new_rank}"
@@ -75,7 +75,7 @@ fn peak_rows(years: [Year]) -> List<List<Text>> {
   ranking.rank_years(years).map(peak_row)
 }
 
-fn peak_row(ranked: Ranked) -> List<Text> {
+fn peak_row(ranked: RankedYear) -> List<Text> {
   claim shows_peaks(result, ranked)
 
   (older, newer) = (ranked.year.period.older.peak, ranked.year.period.newer.peak)

@@ -122,11 +122,3 @@ pub fn peak(record: [Conversion], method: Method) -> Peak {
   if record.any(one => one.result_of(method).is_above_table) { highest.flow.is_estimate = true }
   highest
 }
-
-// The greatest flood is 1, and equal floods share a rank.
-pub fn rank(flow: Flow, among: [Flow]) -> Int { 1 + among.count(other => other > flow) }
-
-pub proof fn a_bigger_flood_ranks_higher(flood: Flow, other: Flow, among: [Flow]) {
-  require among.has(flood)
-  claim (rank(flood, among) < rank(other, among)) == (flood > other)
-}

@@ -57,8 +57,3 @@ test "water above the table marks the peak, before or after it, and doesn't move
   expect peak(record, :older)
     == Peak { time: hour(1), flow: Marked { value: 5, is_estimate: true } }
 }
-
-test "equal floods share a rank" {
-  floods: List<Flow> = [5, 9, 5, 1]
-  expect floods.map(flood => rank(flood, floods)) == [2, 1, 2, 4]
-}
