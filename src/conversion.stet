@@ -44,14 +44,14 @@ pub spec fn is_marked_if_above(conversion: Conversion) -> Bool {
     and (conversion.newer.flow.is_estimate or not conversion.newer.is_above_table)
 }
 
-pub type Unconvertible = no_table(Reading) | too_far(Reading) | too_high(Reading)
+pub type Unconvertible = no_table(Reading) | height_too_far_out(Reading) | flow_too_great(Reading)
 
 Unconvertible is Shown {
   fn text(self) -> LogLine {
     match self {
       :no_table(reading) => "the reading at {reading.time} is older than every table"
-      :too_far(reading) => "the reading at {reading.time} is {reading.height} m, more than {max_beyond} m beyond its table"
-      :too_high(reading) => "the reading at {reading.time} would be over {max_flow} m3/s"
+      :height_too_far_out(reading) => "the reading at {reading.time} is {reading.height} m, more than {max_beyond} m beyond its table"
+      :flow_too_great(reading) => "the reading at {reading.time} would be over {max_flow} m3/s"
     }
   }
 }
@@ -64,24 +64,25 @@ pub fn new_flow(table: Table, schedule: Schedule, reading: Reading) -> Marked<Fl
     flow.value == curve.flow_at(table, corrected)
       and flow.is_estimate == (table.is_beyond(reading.height) or table.is_beyond(corrected))
   } else {
-    curve.is_too_high(table, corrected)
+    curve.is_flow_too_great(table, corrected)
   }
 
   // Without a correction, a listed height returns exactly its listed flow.
-  claim if shift_for(table, schedule, reading) == 0 {
+  claim if shift_of_reading(table, schedule, reading) == 0 {
     every row in table.rows {
       if row.height == reading.height { result == Marked { value: row.flow, is_estimate: false } }
     }
   }
 
-  level = reading.height + shift_for(table, schedule, reading)
+  level = reading.height + shift_of_reading(table, schedule, reading)
   Marked {
     value: try curve.flow_at(table, level),
     is_estimate: table.is_beyond(reading.height) or table.is_beyond(level),
   }
 }
 
-fn shift_for(table: Table, schedule: Schedule, reading: Reading) -> Shift {
+// The shift that the reading gets at its own time, even from a correction that's still phasing in.
+fn shift_of_reading(table: Table, schedule: Schedule, reading: Reading) -> Shift {
   schedule.shift_at(table.from.start_of_day(), reading.time, reading.height)
 }
 
@@ -98,8 +99,8 @@ pub proof fn higher_water_never_gives_less(
   }
 
   schedule.keeps_order(table.from.start_of_day(), low.time, low.height, high.height)
-  low_level = low.height + shift_for(table, schedule, low)
-  high_level = high.height + shift_for(table, schedule, high)
+  low_level = low.height + shift_of_reading(table, schedule, low)
+  high_level = high.height + shift_of_reading(table, schedule, high)
   curve.flow_never_falls(table, low_level, high_level)
 }
 
@@ -111,7 +112,7 @@ pub proof fn high_water_is_uncorrected(table: Table, schedule: Schedule, reading
       and (schedule.corrections.get(at + 1) is not some(next) or reading.time < next.begins)
 
     if is_holding and done.fade is some(fade) and reading.height >= fade.to {
-      shift_for(table, schedule, reading) == 0
+      shift_of_reading(table, schedule, reading) == 0
         and new_flow(table, schedule, reading) == new_flow(table, Schedule(), reading)
     }
   }
@@ -139,6 +140,7 @@ spec fn agrees_with_rows(table: Table, height: Height, flow: CubicMetresPerSecon
   }
 }
 
+// The 20 is written out on purpose, so that a slip in `max_beyond` fails the proof.
 spec fn is_within_20_metres(table: Table, height: Height) -> Bool {
   table.rows.any(row => row.height - 20 <= height)
     and table.rows.any(row => height <= row.height + 20)
@@ -180,14 +182,14 @@ pub fn convert(tables: [Table], schedule: Schedule, readings: [Reading]) -> List
     readings.has(refused) and tables.all(table => time.date(refused.time) < table.from)
   }
 
-  claim if fails :too_far(refused) {
+  claim if fails :height_too_far_out(refused) {
     readings.has(refused) and any table in tables {
       is_in_force(table, tables, time.date(refused.time))
         and not is_within_20_metres(table, refused.height)
     }
   }
 
-  claim if fails :too_high(refused) {
+  claim if fails :flow_too_great(refused) {
     is_old_flow_too_great = any Legacy.convert returned given {
       any at, answer in given { readings.get(at) == refused and answer.flow > max_flow.units }
     }
@@ -212,12 +214,12 @@ pub fn convert(tables: [Table], schedule: Schedule, readings: [Reading]) -> List
     answer = answers[at]
     table_index = Size.of(answer.table_index) else fail Unconvertible.no_table(reading)
     table = tables[table_index]
-    if table.is_far_beyond(reading.height) { fail Unconvertible.too_far(reading) }
+    if table.is_far_beyond(reading.height) { fail Unconvertible.height_too_far_out(reading) }
 
-    old_value =
-      Flow.of(CubicMetresPerSecond.units(answer.flow)) else fail Unconvertible.too_high(reading)
+    old_value = Flow.of(CubicMetresPerSecond.units(answer.flow))
+      else fail Unconvertible.flow_too_great(reading)
 
-    shift = shift_for(table, schedule, reading)
+    shift = shift_of_reading(table, schedule, reading)
     converted = Conversion {
       reading,
       table_index,
@@ -227,7 +229,7 @@ pub fn convert(tables: [Table], schedule: Schedule, readings: [Reading]) -> List
         is_above_table: table.is_above(reading.height),
       },
       newer: MethodResult {
-        flow: new_flow(table, schedule, reading) else fail Unconvertible.too_high(reading),
+        flow: new_flow(table, schedule, reading) else fail Unconvertible.flow_too_great(reading),
         is_above_table: table.is_above(reading.height) or table.is_above(reading.height + shift),
       },
     }

@@ -47,11 +47,13 @@ test "both methods change table at midnight UTC, and the correction ends there" 
 
 test "a reading is refused if it has no table, or too great a flow" {
   expect convert([], Schedule(), [reading_at("2000-01-01T00:00:00Z", 1)]) fails :no_table(_)
-  expect convert_one(4, shift: 3996) fails :too_high(_)
+  expect convert_one(4, shift: 3996) fails :flow_too_great(_)
 }
 
 test "a reading is refused if it's more than 20 m beyond the table, as read" {
-  expect convert_one(each(-19.001, 24.001, 4000), shift: each(-1, 0, 1)) fails :too_far(_)
+  expect convert_one(each(-19.001, 24.001, 4000), shift: each(-1, 0, 1)) fails :height_too_far_out(
+    _
+  )
   expect convert_one(each(-19, -9.99, 24), shift: each(-1, 0, 1)).newer.flow.is_estimate
 }
 
@@ -63,7 +65,7 @@ fn convert_steep(height: Height) -> Conversion {
 
 test "an old flow can reach the limit, but not pass it" {
   expect convert_steep(3).older.flow.value == max_flow
-  expect convert_steep(3.001) fails :too_high(_)
+  expect convert_steep(3.001) fails :flow_too_great(_)
 }
 
 test "the table is the latest that has begun" (starts: List<u16>, day: u16) {

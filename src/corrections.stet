@@ -13,7 +13,7 @@ pub data Correction { begins: Moment, complete: Moment, shift: Shift, fade: Fade
   where begins <= complete, fade is not some(span) or span.has_room_for(shift)
 
 // The shift for a height as read, once the correction is complete.
-fn Correction.shift_for(self, height: Height) -> Shift {
+fn Correction.complete_shift(self, height: Height) -> Shift {
   claim min(@shift, 0) <= result <= max(@shift, 0)
   claim if @fade is some(span) and height > span.from {
     // It's on a straight line down to zero, to the nearest millimetre, with a half going outward.
@@ -35,7 +35,7 @@ fn Correction.shift_for(self, height: Height) -> Shift {
 // Moves steadily from the `earlier` shift to this correction's, to the nearest millimetre.
 fn Correction.phased_in(self, earlier: Shift, time: Moment, height: Height) -> Shift {
   require @begins <= time
-  spec target = @shift_for(height)
+  spec target = @complete_shift(height)
   claim if time >= @complete { result == target } else if time == @begins { result == earlier }
   claim min(earlier, target) <= result <= max(earlier, target)
   claim if time < @complete {
@@ -44,7 +44,7 @@ fn Correction.phased_in(self, earlier: Shift, time: Moment, height: Height) -> S
     -length <= 2 * ((result.units - earlier.units) * length - due) <= length
   }
 
-  shift = @shift_for(height)
+  shift = @complete_shift(height)
   if time >= @complete { return shift }
 
   elapsed = (time - @begins).micros()
@@ -89,14 +89,14 @@ pub fn Schedule.shift_at(self, table_start: Moment, time: Moment, height: Height
   claim every at, latest in @corrections {
     if table_start <= latest.begins and @is_latest(at, time) {
       before = @corrections[..at].last_where(other => table_start <= other.begins)
-      result == latest.phased_in(before?.shift_for(height) else 0, time, height)
+      result == latest.phased_in(before?.complete_shift(height) else 0, time, height)
     }
   }
 
   // A correction is whole when it's complete, unless a later one takes effect at that very moment.
   claim every at, done in @corrections {
     if table_start <= done.begins and time == done.complete {
-      result == done.shift_for(height)
+      result == done.complete_shift(height)
         or @corrections[at + 1..].any(later => later.complete == time)
     }
   }
@@ -113,12 +113,12 @@ spec fn Schedule.is_latest(self, at: Int, time: Moment) -> Bool {
 
 fn Schedule.shift_before(self, at: Size, table_start: Moment, height: Height) -> Shift {
   if at == 0 or @corrections[at - 1].begins < table_start { return 0 }
-  @corrections[at - 1].shift_for(height)
+  @corrections[at - 1].complete_shift(height)
 }
 
 proof fn Correction.fading_keeps_order(self, low: Height, high: Height) {
   require low <= high
-  claim low + @shift_for(low) <= high + @shift_for(high)
+  claim low + @complete_shift(low) <= high + @complete_shift(high)
 }
 
 proof fn Correction.phasing_keeps_order(

@@ -60,12 +60,12 @@ fn fading(begins: Int, complete: Int, shift: Shift, from: Height, to: Height) ->
 test "a fading shift is whole at low water, shrinks along a line, and is gone at high water" {
   correction = fading(0, 0, 0.18, from: 1.5, to: 3.5)
   heights: List<Height> = [-10_000, 1.5, 2, 2.5, 3.5, 10_000]
-  expect heights.map(height => correction.shift_for(height)) == [0.18, 0.18, 0.135, 0.09, 0, 0]
+  expect heights.map(height => correction.complete_shift(height)) == [0.18, 0.18, 0.135, 0.09, 0, 0]
 }
 
 test "half a millimetre of a faded shift goes away from zero" {
-  expect fading(0, 0, 0.15, from: 1, to: 3).shift_for(2.94) == 0.005
-  expect fading(0, 0, -0.15, from: 1, to: 3).shift_for(2.94) == -0.005
+  expect fading(0, 0, 0.15, from: 1, to: 3).complete_shift(2.94) == 0.005
+  expect fading(0, 0, -0.15, from: 1, to: 3).complete_shift(2.94) == -0.005
 }
 
 test "a correction sets out from what the last one gave that height" {
@@ -78,6 +78,6 @@ test "a correction sets out from what the last one gave that height" {
 }
 
 test "the greatest shift can fade over every height" {
-  expect fading(0, 0, 10_000, from: -10_000, to: 10_000).shift_for(0) == 5000
-  expect fading(0, 0, -10_000, from: -10_000, to: 10_000).shift_for(9999.999) == -0.001
+  expect fading(0, 0, 10_000, from: -10_000, to: 10_000).complete_shift(0) == 5000
+  expect fading(0, 0, -10_000, from: -10_000, to: 10_000).complete_shift(9999.999) == -0.001
 }

@@ -122,7 +122,7 @@ fn bounds_of(table: Table, rows_below: Size) -> (Int, Int) {
 }
 
 // The height is so far above the table that the curve has passed `max_flow`.
-pub spec fn is_too_high(table: Table, height: Level) -> Bool {
+pub spec fn is_flow_too_great(table: Table, height: Level) -> Bool {
   table.rows.all(row => height > row.height)
     and segment_of(table, table.rows.size).depth_for(max_flow.units + 1)
       < F64(depth_of(table, height))
@@ -135,7 +135,7 @@ pub fn flow_at(table: Table, height: Level) -> Flow? {
   }
 
   claim if table.rows.any(row => height <= row.height) { result is not none }
-  claim if result is none { is_too_high(table, height) }
+  claim if result is none { is_flow_too_great(table, height) }
 
   Flow.of(CubicMetresPerSecond.units(litres_at(table, height)))
 }

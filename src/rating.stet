@@ -29,9 +29,9 @@ pub type Flaw =
   | height_does_not_rise(Height)
   | flow_falls(Height)
   | too_few_rows
-  | no_dry_height
   | flow_never_rises
-  | starts_too_high
+  | starts_low_without_dry_row
+  | starts_high_without_dry_row
 
 Flaw is Shown {
   fn text(self) -> LogLine {
@@ -39,13 +39,15 @@ Flaw is Shown {
       :height_does_not_rise(height) => "lists {height} m after a height that is no lower"
       :flow_falls(height) => "lists less flow at {height} m than at the height before"
       :too_few_rows => "needs at least two rows with a flow above zero"
-      :no_dry_height => "has flow at or below 0 m, so it needs a first row with a flow of zero"
       :flow_never_rises => "lists the same flow in every row that flows"
-      :starts_too_high => "starts above {max_start_without_dry_row} m, so add a row for the dry height, with a flow of 0"
+      :starts_low_without_dry_row =>
+        "has flow at or below 0 m, so it needs a first row with a flow of zero"
+      :starts_high_without_dry_row => "starts above {max_start_without_dry_row} m, so add a row for the dry height, with a flow of 0"
     }
   }
 }
 
+// The 5 is written out on purpose, so that a slip in `max_start_without_dry_row` fails the proof.
 spec fn is_flawless(rows: [Row]) -> Bool {
   rows.size >= 2
     and rows[rows.size - 2].flow > 0
@@ -68,9 +70,11 @@ pub fn Table.of(from: time.Date, rows: [Row]) -> Table {
 
   dry_rows = rows.partition_point(row => row.flow == 0)
   if rows.size - dry_rows < 2 { fail Flaw.too_few_rows }
-  if dry_rows == 0 and rows[0].height <= 0 { fail Flaw.no_dry_height }
+  if dry_rows == 0 and rows[0].height <= 0 { fail Flaw.starts_low_without_dry_row }
   if rows[dry_rows].flow == rows[rows.size - 1].flow { fail Flaw.flow_never_rises }
-  if dry_rows == 0 and rows[0].height > max_start_without_dry_row { fail Flaw.starts_too_high }
+  if dry_rows == 0 and rows[0].height > max_start_without_dry_row {
+    fail Flaw.starts_high_without_dry_row
+  }
 
   Table { from, rows: copy rows, dry_rows }
 }
@@ -80,7 +84,8 @@ pub fn Table.dry_height(self) -> Height {
   // So each row that flows has a depth above zero, and a logarithm.
   claim every row in @rows { (row.flow > 0) == (row.height > result) }
 
-  // Depth is never measured from far below the river, as it would be from sea level.
+  // Depth is never measured from far below the river, as it would be from sea level. The 5 is
+  // written out on purpose, as in `is_flawless`.
   claim @rows.any(row => row.flow == 0 and row.height == result)
     or @rows.any(row => row.height - result <= 5)
 

@@ -21,12 +21,12 @@ test "a table needs two rows that flow" {
 test "the river is dry at the highest row with no flow, or else at the gauge's zero" {
   expect table_of([(-2, 0), (-1, 0), (0, 5), (1, 9)]).dry_height() == -1
   expect table_of([(0.001, 5), (1, 9)]).dry_height() == 0
-  expect table_of([(0, 5), (1, 9)]) fails :no_dry_height
+  expect table_of([(0, 5), (1, 9)]) fails :starts_low_without_dry_row
 }
 
 test "a table with no dry row may start at 5 m, and no higher" {
   expect table_of([(5, 10), (8, 160)]).dry_height() == 0
-  expect table_of([(5.001, 10), (8, 160)]) fails :starts_too_high
+  expect table_of([(5.001, 10), (8, 160)]) fails :starts_high_without_dry_row
   expect table_of([(250, 0), (251, 10), (254, 160)]).dry_height() == 250
 }
 
