@@ -2,7 +2,7 @@
 import time
 import ./corrections { Schedule }
 import ./curve
-import ./legacy { Legacy, OldTable }
+import ./legacy { Legacy }
 import ./marked { Marked }
 import ./rating { Table, max_beyond }
 import ./units { CubicMetresPerSecond, Flow, Height, Shift, max_flow }
@@ -118,16 +118,6 @@ pub proof fn high_water_is_uncorrected(table: Table, schedule: Schedule, reading
   }
 }
 
-fn old_table(table: Table) -> OldTable {
-  OldTable {
-    first_day: old_day(table.from),
-    heights: table.rows.map(row => row.height.units),
-    flows: table.rows.map(row => row.flow.units),
-  }
-}
-
-fn old_day(date: time.Date) -> Int { Int(date.year) * 10_000 + Int(date.month) * 100 + date.day }
-
 // Of the tables that had begun by that day, it's the newest.
 spec fn is_in_force(table: Table, tables: [Table], day: time.Date) -> Bool {
   table.from <= day and not tables.any(other => table.from < other.from <= day)
@@ -191,7 +181,7 @@ pub fn convert(tables: [Table], schedule: Schedule, readings: [Reading]) -> List
 
   claim if fails :flow_too_great(refused) {
     is_old_flow_too_great = any Legacy.convert returned given {
-      any at, answer in given { readings.get(at) == refused and answer.flow > max_flow.units }
+      any at, answer in given { readings.get(at) == refused and answer.is_over_limit() }
     }
 
     readings.has(refused) and any table in tables {
@@ -202,9 +192,9 @@ pub fn convert(tables: [Table], schedule: Schedule, readings: [Reading]) -> List
   }
 
   answers = Legacy.convert(
-    tables.map(old_table),
-    readings.map(reading => old_day(time.date(reading.time))),
-    readings.map(reading => reading.height.units),
+    tables.map(legacy.old_table),
+    readings.map(reading => legacy.old_day(time.date(reading.time))),
+    readings.map(reading => legacy.old_height(reading.height)),
   )
 
   var conversions = List<Conversion>()
@@ -212,12 +202,11 @@ pub fn convert(tables: [Table], schedule: Schedule, readings: [Reading]) -> List
     invariant every conversion in conversions { is_converted(tables, schedule, conversion) }
 
     answer = answers[at]
-    table_index = Size.of(answer.table_index) else fail Unconvertible.no_table(reading)
+    table_index = answer.picked_table() else fail Unconvertible.no_table(reading)
     table = tables[table_index]
     if table.is_far_beyond(reading.height) { fail Unconvertible.height_too_far_out(reading) }
 
-    old_value = Flow.of(CubicMetresPerSecond.units(answer.flow))
-      else fail Unconvertible.flow_too_great(reading)
+    old_value = answer.flow_within_limit() else fail Unconvertible.flow_too_great(reading)
 
     shift = shift_of_reading(table, schedule, reading)
     converted = Conversion {

@@ -1,7 +1,7 @@
 // These tests call the real C code.
 import ./corrections { Correction }
 import ./files
-import ./samples { Sketch, date, moment, table_of }
+import ./samples { date, moment, table_of }
 import ./units { Metres }
 
 fn reading_at(text: Str, height: Height) -> Reading { Reading { time: moment(text), height } }
@@ -78,33 +78,6 @@ test "the table is the latest that has begun" (starts: List<u16>, day: u16) {
     expect tables[convert(tables, Schedule(), [reading])[0].table_index].from == latest
   } else {
     expect convert(tables, Schedule(), [reading]) fails :no_table(_)
-  }
-}
-
-test "the old method too keeps listed flows, and never falls" (sketch: Sketch, step: u16) {
-  table = sketch.table()
-  heights = sketch.heights_to_try(step).sorted()
-  flows = Legacy.convert([old_table(table)], heights.map(_ => 20000101), heights.map(h => h.units))
-    .map(answer => answer.flow)
-
-  expect flows.is_sorted()
-  for row in table.rows {
-    expect flows[heights.find(row.height) else panic("it's listed")] == row.flow.units
-  }
-}
-
-test "the old flow is the straight line's, to the nearest litre" (sketch: Sketch, step: u16) {
-  table = sketch.table()
-  heights = sketch.heights_to_try(step)
-  answers =
-    Legacy.convert([old_table(table)], heights.map(_ => 20000101), heights.map(h => h.units))
-
-  for at, height in heights {
-    above = table.rows.count(row => row.height < height).clamp(1, table.rows.size - 1)
-    (low, high) = (table.rows[above - 1], table.rows[above])
-    slope = F64(high.flow - low.flow) / F64(high.height - low.height)
-    expected = max(F64(low.flow) + slope * F64(height - low.height), 0.0)
-    expect (F64(answers[at].flow) / 1000.0).is_near(expected, 0.0005 + 1e-7)
   }
 }
 

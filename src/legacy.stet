@@ -1,11 +1,34 @@
 // The way in to the district's older C module, in legacy/. The glue is legacy.c.
+import time
+import ./rating { Table }
+import ./units { CubicMetresPerSecond, Flow, Height, max_flow }
 
 // The C module's own units: a day such as 19970401, millimetres, and litres a second.
 pub data OldTable { first_day: Int, heights: List<Int>, flows: List<Int> }
   where heights.size == flows.size and heights.size >= 2
 
+pub fn old_day(date: time.Date) -> Int {
+  Int(date.year) * 10_000 + Int(date.month) * 100 + date.day
+}
+
+pub fn old_height(height: Height) -> Int { height.units }
+
+pub fn old_table(table: Table) -> OldTable {
+  OldTable {
+    first_day: old_day(table.from),
+    heights: table.rows.map(row => old_height(row.height)),
+    flows: table.rows.map(row => row.flow.units),
+  }
+}
+
 // `table_index` is -1 if no table had begun, and then `flow` is 0.
 pub data OldAnswer { table_index: Int, flow: Int }
+
+pub fn OldAnswer.picked_table(self) -> Size? { Size.of(@table_index) }
+
+pub fn OldAnswer.flow_within_limit(self) -> Flow? { Flow.of(CubicMetresPerSecond.units(@flow)) }
+
+pub spec fn OldAnswer.is_over_limit(self) -> Bool { @flow > max_flow.units }
 
 // The table has begun by that day, and no other that has begun is newer.
 fn is_right_table(tables: [OldTable], day: Int, table_index: Int) -> Bool {

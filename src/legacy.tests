@@ -1,4 +1,5 @@
 // These tests call the real C code.
+import ./samples { Sketch }
 
 fn table_from(first_day: Int) -> OldTable {
   OldTable { first_day, heights: [1000, 2000, 4000], flows: [5000, 15_000, 95_001] }
@@ -38,4 +39,29 @@ test "the steepest table doesn't overflow at the furthest heights" {
   high = OldTable { first_day: 1, heights: [9_999_999, 10_000_000], flows: [0, most] }
   expect flows_at(low, [10_000_000]) == [most * 20_000_000]
   expect flows_at(high, [-10_000_000]) == [0]
+}
+
+test "the old method too keeps listed flows, and never falls" (sketch: Sketch, step: u16) {
+  table = sketch.table()
+  heights = sketch.heights_to_try(step).sorted()
+  flows = flows_at(old_table(table), heights.map(old_height))
+
+  expect flows.is_sorted()
+  for row in table.rows {
+    expect flows[heights.find(row.height) else panic("it's listed")] == row.flow.units
+  }
+}
+
+test "the old flow is the straight line's, to the nearest litre" (sketch: Sketch, step: u16) {
+  table = sketch.table()
+  heights = sketch.heights_to_try(step)
+  flows = flows_at(old_table(table), heights.map(old_height))
+
+  for at, height in heights {
+    above = table.rows.count(row => row.height < height).clamp(1, table.rows.size - 1)
+    (low, high) = (table.rows[above - 1], table.rows[above])
+    slope = F64(high.flow - low.flow) / F64(high.height - low.height)
+    expected = max(F64(low.flow) + slope * F64(height - low.height), 0.0)
+    expect (F64(flows[at]) / 1000.0).is_near(expected, 0.0005 + 1e-7)
+  }
 }
