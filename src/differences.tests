@@ -1,17 +1,17 @@
 import ./samples { converted, table_of }
 import ./units { Flow }
 
-fn three_rows() -> Table { table_of([(1, 10), (2, 40), (3, 90)]) }
+fn three_row_table() -> Table { table_of([(1, 10), (2, 40), (3, 90)]) }
 
 // Each entry is a height with its old and new flow. Returns the heights of the differences found.
 fn heights_found(entries: [(Height, Flow, Flow)], measure: Measure) -> List<Height> {
   record = entries.map(((height, older, newer)) => converted(Moment.epoch(), height, older, newer))
-  largest([three_rows()], record, measure).map(found => found.converted.reading.height)
+  largest([three_row_table()], record, measure).map(found => found.converted.reading.height)
 }
 
 test "every height is in one stretch" {
   heights: List<Height> = [0.999, 1, 1.999, 2, 3, 3.001]
-  expect heights.map(height => stretch_of(three_rows(), height))
+  expect heights.map(height => stretch_of(three_row_table(), height))
     == [:under(1), :between(1, 2), :between(1, 2), :between(2, 3), :between(2, 3), :over(3)]
 }
 
@@ -34,5 +34,5 @@ test "a change from no flow is the greatest share" {
 test "two tables with the same heights have their own stretches" {
   first = converted(Moment.epoch(), 1.5, 25, 22)
   record = [first, Conversion { ..first, table_index: 1 }]
-  expect largest([three_rows(), three_rows()], record, :amount).size == 2
+  expect largest([three_row_table(), three_row_table()], record, :amount).size == 2
 }

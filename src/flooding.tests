@@ -1,16 +1,14 @@
-import ./samples { converted }
-
-fn hour(number: Int) -> Moment { Moment.epoch() + 1h * number }
+import ./samples { converted, hour }
 
 // Each reading is its hour, its old flow and its new flow.
-fn record_of(readings: [(Int, Flow, Flow)]) -> List<Conversion> {
+fn record_by_hour(readings: [(Int, Flow, Flow)]) -> List<Conversion> {
   readings.map(((at, older, newer)) => converted(hour(at), 1, older, newer))
 }
 
 const usual = Rules { threshold: 50, apart: 5h, max_gap: 2h }
 
 fn positions(readings: [(Int, Flow, Flow)], rules: Rules = usual) -> List<(Int, Int)> {
-  extents(record_of(readings), rules).map(extent => (Int(extent.first), Int(extent.last)))
+  extents(record_by_hour(readings), rules).map(extent => (Int(extent.first), Int(extent.last)))
 }
 
 test "a reading is high if either method's flow is at least the threshold" {
@@ -35,14 +33,15 @@ test "a flood is partial at an end of the record, or with a gap before, in or af
   (hours, expected) =
     each(([0, 2, 4, 6], false), ([0, 3, 4, 6], true), ([0, 1, 4, 6], true), ([0, 2, 3, 6], true))
 
-  record = record_of([(hours[0], 1, 1), (hours[1], 60, 60), (hours[2], 60, 60), (hours[3], 1, 1)])
+  record =
+    record_by_hour([(hours[0], 1, 1), (hours[1], 60, 60), (hours[2], 60, 60), (hours[3], 1, 1)])
   expect history(record, usual).floods.map(flood => flood.is_partial) == [expected]
   expect history(record[1..], usual).floods.map(flood => flood.is_partial) == [true]
   expect history(record[..3], usual).floods.map(flood => flood.is_partial) == [true]
 }
 
 test "each method has its own peak and excess, and an end reading counts for all of its time" {
-  record = record_of([(0, 1, 1), (2, 60, 51), (3, 1, 1), (4, 40, 70), (5, 1, 1), (9, 1, 1)])
+  record = record_by_hour([(0, 1, 1), (2, 60, 51), (3, 1, 1), (4, 40, 70), (5, 1, 1), (9, 1, 1)])
   History { floods, covered } = history(record, usual)
   [flood] = floods else panic("there's one flood")
   expect covered == 5h
@@ -53,7 +52,7 @@ test "each method has its own peak and excess, and an end reading counts for all
 }
 
 test "an estimate in a dip marks that method's excess, and one outside the flood marks nothing" {
-  var record = record_of([(0, 1, 1), (1, 60, 60), (2, 1, 1), (3, 60, 60), (4, 1, 1)])
+  var record = record_by_hour([(0, 1, 1), (1, 60, 60), (2, 1, 1), (3, 60, 60), (4, 1, 1)])
   at = each(0, 2, 4)
   record[at].newer.flow.is_estimate = true
   flood = history(record, usual).floods[0]

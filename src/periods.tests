@@ -52,7 +52,7 @@ test "a year's figures come from its own readings, and the years add up to the w
 // A reading, and a correction that takes effect on its day. Whole metres often tie, or are listed.
 data Visit { days_later: u8, metres: Int where 0 <= it <= 7, shift: Int where -3 <= it <= 3 }
 
-fn record_of(visits: [Visit], tables: [Table]) -> List<Conversion> {
+fn convert_visits(visits: [Visit], tables: [Table]) -> List<Conversion> {
   var now = moment("2000-09-27T00:00:00Z"), schedule = Schedule(), readings = List<Reading>()
   for visit in visits {
     now += 24h * (Int(visit.days_later) + 1)
@@ -74,7 +74,7 @@ test "a peak is marked just when an estimate reached it, or that year's water wa
     table_of([(3, 90), (7, 2000)], "2002-02-01"),
   ]
   tops: List<Metres> = [3, 6, 4, 7]
-  record = record_of([first] + rest, tables)
+  record = convert_visits([first] + rest, tables)
 
   for Year { number, period } in summarize(record, 48h).years {
     (start, end) = (moment("{number - 1}-10-01T00:00:00Z"), moment("{number}-10-01T00:00:00Z"))

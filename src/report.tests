@@ -1,11 +1,8 @@
 // The whole report is compared with a plain version, which uses none of the code that it checks.
 import ./conversion { MethodResult, Reading }
 import ./marked { Marked }
-import ./samples { moment, table_of }
+import ./samples { Few, moment, table_of }
 import ./units { CubicMetresPerSecond, Flow, Metres }
-
-// With so few values, peaks often tie, and the two methods often agree.
-type Few = Int where 0 <= it <= 4
 
 data Entry {
   days_later: u8,
@@ -16,15 +13,15 @@ data Entry {
   newer: Marked<Few>,
 }
 
-fn two_tables() -> List<Table> {
+fn twin_tables() -> List<Table> {
   ["2000-01-01", "2000-02-02"].map(from => table_of([(1, 1), (2, 2), (3, 3)], from))
 }
 
-fn flow_of(few: Marked<Few>) -> Marked<Flow> {
+fn whole_flow(few: Marked<Few>) -> Marked<Flow> {
   Marked { value: CubicMetresPerSecond.units(1000 * few.value), is_estimate: few.is_estimate }
 }
 
-fn record_of(entries: [Entry]) -> List<Conversion> {
+fn record_of_entries(entries: [Entry]) -> List<Conversion> {
   var now = moment("2000-09-27T00:00:00Z"), record = List<Conversion>()
   for entry in entries {
     now += 24h * (Int(entry.days_later) + 1)
@@ -32,9 +29,9 @@ fn record_of(entries: [Entry]) -> List<Conversion> {
       reading: Reading { time: now, height: Metres.units(1000 * entry.metres) },
       table_index: if entry.has_second_table { 1 } else { 0 },
       shift: Metres.units(entry.shift),
-      older: MethodResult { flow: flow_of(entry.older), is_above_table: entry.metres > 3 },
+      older: MethodResult { flow: whole_flow(entry.older), is_above_table: entry.metres > 3 },
       newer: MethodResult {
-        flow: flow_of(entry.newer),
+        flow: whole_flow(entry.newer),
         is_above_table: 1000 * entry.metres + entry.shift > 3000,
       },
     })
@@ -56,7 +53,7 @@ data Point {
   is_corrected_above: Bool,
 }
 
-fn whole(flow: Marked<Flow>) -> Marked<Int> {
+fn in_cubic_metres(flow: Marked<Flow>) -> Marked<Int> {
   Marked { value: flow.value.units / 1000, is_estimate: flow.is_estimate }
 }
 
@@ -74,10 +71,10 @@ fn point_at(record: [Conversion], at: Int, max_gap: Duration) -> Point {
     day: "{time.date(reading.time)}",
     year: time.date(reading.time + 24h * 92).year,  // October to December is 92 days.
     seconds,
-    stretch: "{two_tables()[table_index].from} {stretches[reading.height.units / 1000]}",
+    stretch: "{twin_tables()[table_index].from} {stretches[reading.height.units / 1000]}",
     gauge: "{reading.height} {shift}",
-    older: whole(older.flow),
-    newer: whole(newer.flow),
+    older: in_cubic_metres(older.flow),
+    newer: in_cubic_metres(newer.flow),
     is_read_above: reading.height > 3,
     is_corrected_above: reading.height + shift > 3,
   }
@@ -99,7 +96,7 @@ fn plain_change(older: Marked<Int>, newer: Marked<Int>) -> Text {
 
 data PlainPeak { day: Text, flow: Marked<Int>, rank: Int }
 
-fn plain_peak(
+fn plain_year_peak(
   points: [Point],
   year: Int,
   flow: fn(Point) -> Marked<Int>,
@@ -122,10 +119,11 @@ fn plain_peak_rows(points: [Point]) -> List<Text> {
   var rows = List<Text>()
   for rank in 1..=years.size {
     for year in years {
-      newer = plain_peak(points, year, p => p.newer, p => p.is_read_above or p.is_corrected_above)
+      newer =
+        plain_year_peak(points, year, p => p.newer, p => p.is_read_above or p.is_corrected_above)
       if newer.rank != rank { continue }
 
-      older = plain_peak(points, year, p => p.older, p => p.is_read_above)
+      older = plain_year_peak(points, year, p => p.older, p => p.is_read_above)
       rise = older.rank - rank
       move = if rise > 0 { " up {rise}" } else if rise < 0 { " down {-rise}" } else { "" }
       both = "{older.day} {plain_flow(older.flow)} {newer.day} {plain_flow(newer.flow)}"
@@ -188,9 +186,9 @@ test "every figure and mark is the plain version's" (
   max_days: u8,
   more_than_one: Few,
 ) {
-  (record, max_gap, top) = (record_of([first] + rest), 24h * max_days, 1 + more_than_one)
+  (record, max_gap, top) = (record_of_entries([first] + rest), 24h * max_days, 1 + more_than_one)
   points = List.filled_by(record.size, at => point_at(record, at, max_gap))
-  report = text(two_tables(), record, max_gap, top)
+  report = text(twin_tables(), record, max_gap, top)
   sections = report.split_text("\n\n").list()
   expect sections.size == 5
 

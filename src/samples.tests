@@ -53,6 +53,11 @@ pub fn Sketch.heights_to_try(self, distance: u16) -> List<Height> {
 
 pub fn moment(text: Str) -> Moment { time.parse(text) else panic("not a time") }
 
+pub fn hour(number: Int) -> Moment { Moment.epoch() + 1h * number }
+
+// With so few values, drawn figures often tie with each other, or equal a limit.
+pub type Few = Int where 0 <= it <= 4
+
 fn within_table(value: Flow) -> MethodResult {
   MethodResult { flow: Marked { value, is_estimate: false }, is_above_table: false }
 }

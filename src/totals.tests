@@ -1,6 +1,4 @@
-import ./samples { converted }
-
-fn hour(number: Int) -> Moment { Moment.epoch() + 1h * number }
+import ./samples { converted, hour }
 
 // Each entry is an old flow, and whether it's an estimate. The new flows are all zero.
 fn hourly(flows: [(Flow, Bool)]) -> List<Conversion> {
